@@ -17,7 +17,12 @@ const daily_swing = 14
 const feast_bonus = 30
 const mornings_per_feast = 5
 
-pub type Weather = fair | hot | rain
+// Rain makes the trunks slippery, and a hot night spoils some of the fruit that is stored.
+pub table Weather | climb_limit: Int | spoil_percent: Int {
+  fair            | 6                | 0
+  hot             | 6                | 50
+  rain            | 3                | 0
+}
 
 // The usual prices, the daily swing and a feast keep an opening price well inside this range.
 pub type Opening = Int where 0 <= it <= 200
