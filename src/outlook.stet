@@ -1,0 +1,86 @@
+// How a computer picker weighs their orders, given what they expect the others to deliver.
+import ./grove { baskets_per_palm, palm_count }
+import ./market { Day, Landing, Load, Supply }
+import ./picker { Climbs, Means, Order, earnings }
+
+// What a grove can keep up, morning after morning.
+const steady_climbs = 3
+
+// A palm left standing is worth this much more for each palm of the grove that is already bare.
+const scarcity_step = 5
+
+pub data Outlook {
+  today: Day,
+  // This is none on the last morning.
+  tomorrow: Day?,
+  mornings_after: Size,
+  means: Means,
+  others: Supply,
+}
+
+fn earnings_among(day: Day, others: Supply, order: Order, load: Load) -> Int {
+  earnings(order.climbs, load, day.prices(load.landing, others.plus(load)))
+}
+
+pub fn Outlook.earnings(self, order: Order) -> Int {
+  earnings_among(@today, @others, order, @means.split(order).load)
+}
+
+// The best that a steady morning would earn, with one steady rival at each landing.
+fn steady_earnings(day: Day, stored: Size) -> Int {
+  climbs = min(steady_climbs, day.weather.climb_limit)
+  fresh = climbs * baskets_per_palm
+  others = Supply { baskets: [fresh; 3] }
+  Landing.all
+      .map(landing => {
+        earnings_among(
+          day,
+          others,
+          Order { climbs, landing },
+          Load { landing, fresh, day_old: stored },
+        )
+      })
+      .max()
+    else panic("there are landings")
+}
+
+fn Outlook.worth_of_storing(self, baskets: Size) -> Int {
+  tomorrow = @tomorrow else return 0
+  steady_earnings(tomorrow, baskets) - steady_earnings(tomorrow, 0)
+}
+
+// What these palms could have earned on a later morning. Those that the season leaves no time to
+// climb are worth nothing.
+fn Outlook.worth_of_palms(self, climbs: Int) -> Int {
+  var worth = 0
+  for climbed in 0..climbs {
+    ripe = @means.ripe - climbed
+    if ripe <= @mornings_after * steady_climbs { worth += scarcity_step * (palm_count - ripe) }
+  }
+
+  worth
+}
+
+// This morning's earnings, and what the order gains or gives up on later mornings.
+pub fn Outlook.value(self, order: Order) -> Int {
+  stored = @means.split(order).stored
+  @earnings(order) + @worth_of_storing(stored) - @worth_of_palms(order.climbs)
+}
+
+fn Outlook.best_of(self, orders: [Order]) -> Order {
+  orders.max_by(order => @value(order)) else panic("holding nothing is always allowed")
+}
+
+// The best order that climbs this many palms and goes to this landing.
+pub fn Outlook.best_hold(self, climbs: Climbs, landing: Landing) -> Order {
+  @best_of(List.filled_by(@means.baskets(climbs) + 1, hold => Order { climbs, landing, hold }))
+}
+
+pub fn Outlook.best_reply(self) -> Order {
+  var orders = List<Order>()
+  for climbs in 0..=@means.most_climbs() {
+    for landing in Landing.all { orders.push(@best_hold(climbs, landing)) }
+  }
+
+  @best_of(orders)
+}
