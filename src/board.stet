@@ -1,0 +1,85 @@
+// Everything that is public on one morning, and what can be forecast from it.
+import ./market { Day, Landing, Load, Supply }
+import ./outlook { Outlook }
+import ./picker { Means, Order }
+import ./reputation { Percent, Reputation, Word }
+
+pub table Seat | title: Str {
+  you          | "You"
+  zefa         | "Dona Zefa"
+  tiao         | "Tião"
+  jaci         | "Jaci"
+}
+
+pub data Board {
+  today: Day,
+  // This is none on the last morning.
+  tomorrow: Day?,
+  mornings_after: Size,
+  reputations: [Reputation; 4] = [Reputation {}; 4],
+  // A picker who hasn't spoken yet has no word.
+  words: [Word?; 4] = [none; 4],
+}
+
+// Best replies can chase each other forever, so a forecast stops after this many rounds.
+const forecast_rounds = 3
+
+// One picker's expected baskets at each landing, in hundredths.
+type Guess { hundredths: [Size; 3] = [0; 3] }
+
+fn Guess.add(edit self, load: Load, chance: Percent) {
+  @hundredths[Int(load.landing)] += load.size() * chance
+}
+
+// What everyone but `seat` is expected to deliver, to the nearest basket.
+fn supply_without(guesses: [Guess; 4], seat: Seat) -> Supply {
+  var supply = Supply {}
+  for landing in Landing.all {
+    others = Seat.all.filter(other => other != seat)
+    hundredths = others.sum(other => guesses[Int(other)].hundredths[Int(landing)])
+    supply.baskets[Int(landing)] = (hundredths + 50) / 100
+  }
+
+  supply
+}
+
+pub fn Board.reputation(self, seat: Seat) -> Reputation { @reputations[Int(seat)] }
+
+pub fn Board.word(self, seat: Seat) -> Word? { @words[Int(seat)] }
+
+pub fn Board.estimated_means(self, seat: Seat) -> Means {
+  known = @reputation(seat)
+  Means { weather: @today.weather, ripe: known.estimated_ripe(), stored: known.stored }
+}
+
+pub fn Board.outlook(self, means: Means, others: Supply) -> Outlook {
+  Outlook { today: @today, tomorrow: @tomorrow, mornings_after: @mornings_after, means, others }
+}
+
+// A picker is expected to keep their word as far as they're trusted, and otherwise to do what suits
+// them best. Nobody believes in more climbs than the grove seems to allow.
+fn Board.guess(self, seat: Seat, others: Supply) -> Guess {
+  means = @estimated_means(seat)
+  var guess = Guess {}, doubt = 100
+  if @word(seat) is some(word) {
+    trust = @reputation(seat).trust
+    promised = Order { climbs: min(word.climbs, means.most_climbs()), landing: word.landing }
+    guess.add(means.split(promised).load, trust)
+    doubt -= trust
+  }
+
+  guess.add(means.split(@outlook(means, others).best_reply()).load, doubt)
+  guess
+}
+
+// What `seat` expects the others to deliver, when each of them replies to the rest.
+pub fn Board.forecast(self, seat: Seat) -> Supply {
+  var guesses = [Guess {}; 4]
+  for _ in 0..forecast_rounds {
+    for other in Seat.all {
+      guesses[Int(other)] = @guess(other, supply_without(guesses, other))
+    }
+  }
+
+  supply_without(guesses, seat)
+}

@@ -1,0 +1,45 @@
+const even_day = Day { weather: :fair, openings: [88, 90, 88] }
+
+// A morning on which everyone is fully trusted, and has named two palms and Acará.
+fn all_to_acara() -> Board {
+  Board {
+    today: even_day,
+    tomorrow: even_day,
+    mornings_after: 9,
+    reputations: [Reputation { trust: 100 }; 4],
+    words: [Word { climbs: 2, landing: :acara }; 4],
+  }
+}
+
+test "trusted words are taken at face value, along with the fruit in store" {
+  var board = all_to_acara()
+  board.reputations[Int(Seat.jaci)].stored = 3
+  expect board.forecast(:zefa) == Supply { baskets: [15, 0, 0] }
+  expect board.forecast(:jaci) == Supply { baskets: [12, 0, 0] }
+}
+
+test "a known liar is expected to slip off to a better landing" {
+  var board = all_to_acara()
+  board.reputations[Int(Seat.you)].trust = 0
+  forecast = board.forecast(:zefa)
+  expect forecast.at(:acara) == 8 and forecast.at(:belem) > 0
+}
+
+test "a word that is half trusted counts for half" {
+  var board = all_to_acara()
+  board.reputations[Int(Seat.you)].trust = 50
+  expect board.forecast(:zefa).at(:acara) == 10
+}
+
+test "a threat from a stripped grove isn't believed" {
+  var board = all_to_acara()
+  board.words[Int(Seat.you)] = Word { climbs: 6, landing: :belem }
+  expect board.forecast(:zefa).at(:belem) == 12
+  board.reputations[Int(Seat.you)].recent_climbs = [5, 6, 0, 0]
+  expect board.forecast(:zefa).at(:belem) == 2
+}
+
+test "before anyone speaks, the pickers are expected to spread out" {
+  forecast = Board { ..all_to_acara(), words: [none; 4] }.forecast(:you)
+  expect Landing.all.count(landing => forecast.at(landing) > 0) >= 2
+}
