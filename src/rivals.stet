@@ -1,0 +1,54 @@
+// The three computer pickers. Each decides from the public board and their own means, and is given
+// nothing else.
+import ./board { Board, Seat }
+import ./outlook { Outlook }
+import ./picker { Means, Order }
+import ./reputation { Percent, Word }
+
+pub table Rival | seat: Seat {
+  zefa          | :zefa
+  tiao          | :tiao
+  jaci          | :jaci
+}
+
+// The gain that Jaci will pass up to keep her word, as long as you keep yours.
+const jaci_loyalty = 25
+
+// What a rival knows that the others don't. `whim` is drawn anew each morning, from 0 to 99.
+pub data Secrets { means: Means, whim: Percent }
+
+fn Rival.outlook(self, board: Board, secrets: Secrets) -> Outlook {
+  board.outlook(secrets.means, board.forecast(@seat))
+}
+
+// A bluff only works if it's believed, so Tião tries one more often when he's trusted.
+fn Rival.is_bluffing(self, board: Board, secrets: Secrets) -> Bool {
+  self is :tiao and secrets.whim < board.reputation(@seat).trust
+}
+
+// A bluff names the landing that the rival wants, and enough palms to scare the others away.
+pub fn Rival.announce(self, board: Board, secrets: Secrets) -> Word {
+  best = @outlook(board, secrets).best_reply()
+  threat = board.estimated_means(@seat).most_climbs()
+  climbs = if @is_bluffing(board, secrets) { max(threat, best.climbs) } else { best.climbs }
+  Word { climbs, landing: best.landing }
+}
+
+fn Rival.would_break_word(self, board: Board, gain: Int) -> Bool {
+  match self {
+    :zefa | :tiao => false
+    :jaci => gain > if board.reputation(:you).broke_last_word { 0 } else { jaci_loyalty }
+  }
+}
+
+// Chooses the rival's real order, once everyone has spoken.
+pub fn Rival.commit(self, board: Board, secrets: Secrets) -> Order {
+  outlook = @outlook(board, secrets)
+  best = outlook.best_reply()
+  if @is_bluffing(board, secrets) { return best }
+
+  word = board.word(@seat) else panic("a rival speaks before committing")
+  faithful = outlook.best_hold(word.climbs, word.landing)
+  gain = outlook.value(best) - outlook.value(faithful)
+  if @would_break_word(board, gain) { best } else { faithful }
+}

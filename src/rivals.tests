@@ -1,0 +1,62 @@
+import ./market { Day, Landing }
+import ./reputation { Reputation }
+
+const even_day = Day { weather: :fair, openings: [88, 90, 88] }
+const sober = Secrets { means: Means { weather: :fair, ripe: 8, stored: 0 }, whim: 99 }
+const tempted = Secrets { ..sober, whim: 0 }
+
+// Everyone else has named three palms at Acará, but for you, and is fully trusted.
+fn board_with(rival: Rival, own_word: Word?, your_word: Word) -> Board {
+  var board = Board {
+    today: even_day,
+    tomorrow: even_day,
+    mornings_after: 9,
+    reputations: [Reputation { trust: 100 }; 4],
+    words: [Word { climbs: 3, landing: :acara }; 4],
+  }
+
+  board.reputations[Int(rival.seat)].trust = 70
+  board.words[Int(rival.seat)] = own_word
+  board.words[Int(Seat.you)] = your_word
+  board
+}
+
+fn to(landing: Landing, climbs: Int) -> Word { Word { climbs, landing } }
+
+test "your announcement can scare a rival away from a landing" {
+  rival = each(Rival.all)
+  expect rival.announce(board_with(rival, none, to(:combu, 6)), sober).landing == :belem
+  expect rival.announce(board_with(rival, none, to(:belem, 6)), sober).landing == :combu
+}
+
+test "Dona Zefa keeps her word in a glut, and only holds some fruit back" {
+  board = board_with(:zefa, to(:acara, 4), to(:acara, 6))
+  expect Rival.zefa.commit(board, each(sober, tempted))
+    == Order { climbs: 4, landing: :acara, hold: 2 }
+}
+
+test "Tião threatens more than he climbs when he bluffs, and otherwise keeps his word" {
+  word = Rival.tiao.announce(board_with(:tiao, none, to(:combu, 3)), tempted)
+  expect word == to(:belem, 6)
+  board = board_with(:tiao, word, to(:combu, 3))
+  expect Rival.tiao.commit(board, tempted).climbs < 6
+  expect Rival.tiao.commit(board, sober).climbs == 6
+}
+
+test "Tião doesn't bluff when nobody trusts him" {
+  var board = board_with(:tiao, to(:acara, 1), to(:combu, 3))
+  board.reputations[Int(Seat.tiao)].trust = 0
+  expect Rival.tiao.commit(board, tempted) == Order { climbs: 1, landing: :acara }
+}
+
+test "Jaci breaks her word for a large gain" {
+  expect Rival.jaci.commit(board_with(:jaci, to(:acara, 3), to(:acara, 3)), sober).landing == :belem
+}
+
+test "Jaci breaks her word for a small gain only after you have broken yours" {
+  best = Rival.jaci.announce(board_with(:jaci, none, to(:combu, 3)), sober)
+  var board = board_with(:jaci, to(best.landing, best.climbs + 1), to(:combu, 3))
+  expect Rival.jaci.commit(board, sober).climbs == best.climbs + 1
+  board.reputations[Int(Seat.you)].broke_last_word = true
+  expect Rival.jaci.commit(board, sober).climbs == best.climbs
+}
