@@ -17,6 +17,8 @@ const jaci_loyalty = 25
 // What a rival knows that the others don't. `whim` is drawn anew each morning, from 0 to 99.
 pub data Secrets { means: Means, whim: Percent }
 
+pub fn Rival.at(seat: Seat) -> Rival? { Rival.all.first_where(rival => rival.seat == seat) }
+
 fn Rival.outlook(self, board: Board, secrets: Secrets) -> Outlook {
   board.outlook(secrets.means, board.forecast(@seat))
 }

@@ -1,0 +1,142 @@
+// The whole game. Each morning, the pickers speak in turn, the rivals commit, and you act.
+import arrays
+import random
+import ./board { Board, Seat }
+import ./market { Day }
+import ./picker { Means, Order, Picker }
+import ./report { Move, Report }
+import ./reputation { Percent, Word }
+import ./rivals { Rival, Secrets }
+
+pub type Mornings = Int where it >= 1
+
+pub type Season {
+  pub readonly mornings: Mornings,
+  pub readonly mornings_played: Size = 0,
+  // It has the words of those who speak before you this morning.
+  pub readonly board: Board,
+  pub readonly pickers: [Picker; 4],
+  pub readonly purses: [Int; 4] = [0; 4],
+  whims: [Percent; 4] = [0; 4],
+  // Each grove has luck of its own, so that nobody's climbs change the weather or another's palms.
+  luck: random.Rng,
+  grove_luck: List<random.Rng>,
+}
+
+// The rivals' sealed orders for one morning. Other modules can read only what was said aloud.
+pub unique type Commitments { pub readonly board: Board, orders: [Order; 3] }
+
+pub fn Season.new(seed: Int, mornings: Mornings) -> Season {
+  var luck = random.stream(seed, 0)
+  today = Day.draw(edit luck)
+  var season = Season {
+    mornings,
+    board: Board { today, tomorrow: none, mornings_after: 0 },
+    pickers: [Picker.new(); 4],
+    luck,
+    grove_luck: Seat.all.map(seat => random.stream(seed, 1 + Int(seat))),
+  }
+
+  season.open_morning(today)
+  season
+}
+
+pub fn Season.is_over(self) -> Bool { @mornings_played >= @mornings }
+
+pub fn Season.picker(self, seat: Seat) -> Picker { @pickers[Int(seat)] }
+
+pub fn Season.purse(self, seat: Seat) -> Int { @purses[Int(seat)] }
+
+pub fn Season.means(self, seat: Seat) -> Means { @picker(seat).means(@board.today.weather) }
+
+fn Season.secrets(self, rival: Rival) -> Secrets {
+  Secrets { means: @means(rival.seat), whim: @whims[Int(rival.seat)] }
+}
+
+// You speak last on the first morning, and everyone moves up one place each morning after that.
+fn Season.speakers(self) -> List<Seat> {
+  List.filled_by(Seat.all.size, turn => Seat.all[(@mornings_played + 1 + turn) % Seat.all.size])
+}
+
+pub fn Season.speakers_before_you(self) -> List<Rival> {
+  @speakers()[..@your_turn()].filter_map(seat => Rival.at(seat))
+}
+
+pub fn Season.speakers_after_you(self) -> List<Rival> {
+  @speakers()[@your_turn()..].filter_map(seat => Rival.at(seat))
+}
+
+fn Season.your_turn(self) -> Int { @speakers().find(:you) else panic("everyone speaks") }
+
+// Returns the board once each of these rivals has spoken, having heard the ones before.
+fn Season.hear(self, speakers: [Rival], take board: Board) -> Board {
+  for rival in speakers {
+    board.words[Int(rival.seat)] = rival.announce(board, @secrets(rival))
+  }
+
+  board
+}
+
+fn Season.open_morning(edit self, today: Day) {
+  mornings_after = @mornings - @mornings_played - 1
+  tomorrow = if mornings_after > 0 { Day.draw(edit @luck) } else { none }
+  for edit whim in @whims { whim = @luck.below(100) }
+  @board = Board { today, tomorrow, mornings_after, reputations: @board.reputations }
+
+  // The rivals' means depend on the weather, so today's board has to be in place first.
+  @board = @hear(@speakers_before_you(), @board)
+}
+
+// The rivals hear your word, finish speaking, and seal their orders.
+pub fn Season.commit(self, your_word: Word) -> Commitments {
+  var heard = @board
+  heard.words[Int(Seat.you)] = your_word
+  board = @hear(@speakers_after_you(), heard)
+  orders = arrays.map(Rival.all, rival => rival.commit(board, @secrets(rival)))
+  Commitments { board, orders }
+}
+
+fn Season.work(edit self, seat: Seat, spoken: Board, order: Order) -> Move {
+  word = spoken.word(seat) else panic("everyone has spoken")
+
+  // allow(slow-guard): checking that the order is allowed only counts twelve palms.
+  split = @pickers[Int(seat)].work(order, @board.today.weather, edit @grove_luck[Int(seat)])
+  Move { seat, word, order, split }
+}
+
+fn Season.record(edit self, report: Report) {
+  for line in report.lines {
+    move = line.move
+    @purses[Int(move.seat)] += line.earned
+    @board.reputations[Int(move.seat)].record(move.order.climbs, move.split.stored, line.kept_word)
+  }
+}
+
+// Carries out everyone's orders, and moves on to the next morning.
+pub fn Season.settle(edit self, take sealed: Commitments, your_order: Order) -> Report {
+  require not @is_over(), @means(:you).refusal(your_order) is none
+
+  // Whatever you choose, each rival does just what they committed to.
+  claim result.lines.size == 4
+  claim every seat: Seat { result.lines[Int(seat)].move.seat == seat }
+  claim result.lines[Int(Seat.you)].move.order == your_order
+  claim every rival: Rival {
+    result.lines[Int(rival.seat)].move.order == (old sealed.orders)[Int(rival)]
+  }
+
+  // Each purse changes by just what the report shows.
+  claim every seat: Seat {
+    @purse(seat) == (old self).purse(seat) + result.lines[Int(seat)].earned
+  }
+
+  var moves: List<Move> = [@work(:you, sealed.board, your_order)]
+  for rival in Rival.all {
+    moves.push(@work(rival.seat, sealed.board, sealed.orders[Int(rival)]))
+  }
+
+  report = Report(@board.today, moves)
+  @record(report)
+  @mornings_played += 1
+  if @board.tomorrow is some(tomorrow) { @open_morning(tomorrow) }
+  report
+}

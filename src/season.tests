@@ -1,0 +1,100 @@
+import ./market { Landing }
+import ./picker { Climbs }
+
+type Hold = Int where 0 <= it <= 24
+
+// A morning's play, which is cut down to what your means allow.
+data Turn { word: Word, climbs: Climbs, landing: Landing, hold: Hold }
+
+fn Turn.order(self, means: Means) -> Order {
+  climbs = min(@climbs, means.most_climbs())
+  Order { climbs, landing: @landing, hold: min(@hold, means.baskets(climbs)) }
+}
+
+fn Season.play(edit self, turn: Turn) -> Report {
+  sealed = @commit(turn.word)
+  order = turn.order(@means(:you))
+  @settle(sealed, order)
+}
+
+const modest = Turn {
+  word: Word { climbs: 2, landing: :belem },
+  climbs: 2,
+  landing: :belem,
+  hold: 0,
+}
+
+test "the turn to speak goes round, and only earlier words are on the board" {
+  var season = Season(1, 4)
+  expected: List<(List<Rival>, List<Rival>)> = [
+    ([:zefa, :tiao, :jaci], []),
+    ([:tiao, :jaci], [:zefa]),
+    ([:jaci], [:zefa, :tiao]),
+    ([], [:zefa, :tiao, :jaci]),
+  ]
+
+  for (before, after) in expected {
+    expect not season.is_over()
+    expect season.speakers_before_you() == before and season.speakers_after_you() == after
+    for rival in Rival.all {
+      expect (season.board.word(rival.seat) is not none) == before.has(rival)
+    }
+
+    _ = season.play(modest)
+  }
+
+  expect season.is_over()
+}
+
+test "the forecast comes true, and the last morning has none" {
+  var season = Season(each(0..5), 2)
+  forecast = season.board.tomorrow
+  _ = season.play(modest)
+  expect forecast == season.board.today
+  expect season.board.tomorrow is none
+}
+
+test "your real choice doesn't change what the rivals do" (seed: u8, first: Turn, second: Turn) {
+  var one = Season(seed, 5), other = Season(seed, 5)
+  lines = one.play(first).lines
+  other_lines = other.play(Turn { ..second, word: first.word }).lines
+  for at in 1..4 { expect lines[at].move == other_lines[at].move }
+  expect one.board.tomorrow == other.board.tomorrow
+}
+
+test "a whole season keeps the rules, going by its reports" (seed: u8, turns: [Turn; 7]) {
+  var season = Season(seed, turns.size), reports = List<Report>()
+  for turn in turns { reports.push(season.play(turn)) }
+  expect reports.all(report => report.lines[Int(Seat.zefa)].kept_word)
+
+  for seat in Seat.all {
+    lines = reports.map(report => report.lines[Int(seat)])
+    var stored = 0
+    for at, line in lines {
+      Move { order, split, .. } = line.move
+      expect stored + 2 * order.climbs == split.load.size() + split.stored + split.spoiled
+      expect split.stored <= 2 * order.climbs
+      stored = split.stored
+
+      // No palm can be stripped twice in three mornings.
+      expect lines[max(at - 2, 0)..at + 1].sum(recent => Int(recent.move.order.climbs)) <= 12
+    }
+
+    expect season.picker(seat).sold == lines.sum(line => line.move.split.load.size())
+    expect season.picker(seat).stored == stored
+    expect season.purse(seat) == lines.sum(line => line.earned)
+    expect season.board.reputation(seat).words_kept == lines.count(line => line.kept_word)
+  }
+}
+
+test "rivals who speak before you plan for today's weather, and not yesterday's" {
+  var season = Season(1, 200)
+  while not season.is_over() {
+    for rival in season.speakers_before_you() {
+      word = season.board.word(rival.seat) else panic("they have spoken")
+      expect word.climbs <= season.board.today.weather.climb_limit
+    }
+
+    _ = season.play(modest)
+  }
+}
