@@ -47,6 +47,12 @@ pub fn Board.reputation(self, seat: Seat) -> Reputation { @reputations[Int(seat)
 
 pub fn Board.word(self, seat: Seat) -> Word? { @words[Int(seat)] }
 
+pub fn Board.with_word(self, seat: Seat, word: Word) -> Board {
+  var words = @words
+  words[Int(seat)] = word
+  Board { ..self, words }
+}
+
 pub fn Board.estimated_means(self, seat: Seat) -> Means {
   known = @reputation(seat)
   Means { weather: @today.weather, ripe: known.estimated_ripe(), stored: known.stored }
@@ -74,9 +80,11 @@ fn Board.guess(self, seat: Seat, others: Supply) -> Guess {
 
 // What `seat` expects the others to deliver, when each of them replies to the rest.
 pub fn Board.forecast(self, seat: Seat) -> Supply {
+  // Whoever is guessed first gets the pick of the landings, so each picker starts with themselves.
+  order = Seat.all.sorted_by(other => other != seat)
   var guesses = [Guess {}; 4]
   for _ in 0..forecast_rounds {
-    for other in Seat.all {
+    for other in order {
       guesses[Int(other)] = @guess(other, supply_without(guesses, other))
     }
   }

@@ -43,3 +43,8 @@ test "before anyone speaks, the pickers are expected to spread out" {
   forecast = Board { ..all_to_acara(), words: [none; 4] }.forecast(:you)
   expect Landing.all.count(landing => forecast.at(landing) > 0) >= 2
 }
+
+test "a forecast doesn't favor any seat" {
+  board = Board { ..all_to_acara(), words: [none; 4] }
+  expect board.forecast(each(Seat.all)) == board.forecast(:you)
+}

@@ -13,15 +13,15 @@ pub const drop_elsewhere = 1
 pub const floor_price = 4
 pub const day_old_percent = 75
 
-const daily_swing = 14
-const feast_bonus = 30
-const mornings_per_feast = 5
+const daily_swing = 20
+const feast_bonus = 45
+const mornings_per_feast = 4
 
 // Rain makes the trunks slippery, and a hot night spoils some of the fruit that is stored.
 pub table Weather | climb_limit: Int | spoil_percent: Int {
   fair            | 6                | 0
   hot             | 6                | 50
-  rain            | 3                | 0
+  rain            | 2                | 0
 }
 
 // The usual prices, the daily swing and a feast keep an opening price well inside this range.

@@ -28,6 +28,6 @@ test "openings stay near the usual price, and a feast lifts one landing" (seed: 
   day = Day.draw(edit rng)
   for landing in Landing.all {
     lift = day.opening(landing) - landing.usual_price
-    expect if day.feast == landing { 16 <= lift <= 44 } else { -14 <= lift <= 14 }
+    expect if day.feast == landing { 25 <= lift <= 65 } else { -20 <= lift <= 20 }
   }
 }

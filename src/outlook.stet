@@ -6,8 +6,11 @@ import ./picker { Climbs, Means, Order, earnings }
 // What a grove can keep up, morning after morning.
 const steady_climbs = 3
 
+// The day-old baskets that each rival is assumed to bring tomorrow.
+const rival_stores = 2
+
 // A palm left standing is worth this much more for each palm of the grove that is already bare.
-const scarcity_step = 5
+const scarcity_step = 4
 
 pub data Outlook {
   today: Day,
@@ -30,7 +33,7 @@ pub fn Outlook.earnings(self, order: Order) -> Int {
 fn steady_earnings(day: Day, stored: Size) -> Int {
   climbs = min(steady_climbs, day.weather.climb_limit)
   fresh = climbs * baskets_per_palm
-  others = Supply { baskets: [fresh; 3] }
+  others = Supply { baskets: [fresh + rival_stores; 3] }
   Landing.all
       .map(landing => {
         earnings_among(
@@ -76,11 +79,9 @@ pub fn Outlook.best_hold(self, climbs: Climbs, landing: Landing) -> Order {
   @best_of(List.filled_by(@means.baskets(climbs) + 1, hold => Order { climbs, landing, hold }))
 }
 
-pub fn Outlook.best_reply(self) -> Order {
-  var orders = List<Order>()
-  for climbs in 0..=@means.most_climbs() {
-    for landing in Landing.all { orders.push(@best_hold(climbs, landing)) }
-  }
-
-  @best_of(orders)
+// The best order that goes to this landing.
+pub fn Outlook.best_at(self, landing: Landing) -> Order {
+  @best_of(List.filled_by(@means.most_climbs() + 1, climbs => @best_hold(climbs, landing)))
 }
+
+pub fn Outlook.best_reply(self) -> Order { @best_of(Landing.all.map(landing => @best_at(landing))) }

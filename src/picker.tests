@@ -22,11 +22,11 @@ test "a hot night spoils half of what is held, rounded down" {
 }
 
 test "an order is limited by the weather, the ripe palms and the baskets" {
-  means = Means { weather: :rain, ripe: 2, stored: 1 }
-  expect means.refusal(to_belem(4)) == :over_climb_limit(3)
-  expect means.refusal(to_belem(3)) == :too_few_ripe(2)
-  expect means.refusal(to_belem(2, hold: 6)) == :too_few_baskets(5)
-  expect means.refusal(to_belem(2, hold: 5)) is none
+  means = Means { weather: :rain, ripe: 1, stored: 3 }
+  expect means.refusal(to_belem(3)) == :over_climb_limit(2)
+  expect means.refusal(to_belem(2)) == :too_few_ripe(1)
+  expect means.refusal(to_belem(1, hold: 6)) == :too_few_baskets(5)
+  expect means.refusal(to_belem(1, hold: 5)) is none
 }
 
 test "each climb is paid for, even if nothing is sold" {

@@ -1,6 +1,7 @@
 // The three computer pickers. Each decides from the public board and their own means, and is given
 // nothing else.
 import ./board { Board, Seat }
+import ./market { Landing }
 import ./outlook { Outlook }
 import ./picker { Means, Order }
 import ./reputation { Percent, Word }
@@ -28,9 +29,22 @@ fn Rival.is_bluffing(self, board: Board, secrets: Secrets) -> Bool {
   self is :tiao and secrets.whim < board.reputation(@seat).trust
 }
 
+// Tries naming each landing, to see how far the others would make way there.
+fn Rival.best_plan(self, board: Board, secrets: Secrets) -> Order {
+  usual_climbs = @outlook(board, secrets).best_reply().climbs
+  plans = Landing.all.map(landing => {
+    outlook = @outlook(board.with_word(@seat, Word { climbs: usual_climbs, landing }), secrets)
+    order = outlook.best_at(landing)
+    (order, outlook.value(order))
+  })
+
+  (best, _) = plans.max_by(((_, value)) => value) else panic("there are landings")
+  best
+}
+
 // A bluff names the landing that the rival wants, and enough palms to scare the others away.
 pub fn Rival.announce(self, board: Board, secrets: Secrets) -> Word {
-  best = @outlook(board, secrets).best_reply()
+  best = @best_plan(board, secrets)
   threat = board.estimated_means(@seat).most_climbs()
   climbs = if @is_bluffing(board, secrets) { max(threat, best.climbs) } else { best.climbs }
   Word { climbs, landing: best.landing }

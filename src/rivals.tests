@@ -29,10 +29,9 @@ test "your announcement can scare a rival away from a landing" {
   expect rival.announce(board_with(rival, none, to(:belem, 6)), sober).landing == :combu
 }
 
-test "Dona Zefa keeps her word in a glut, and only holds some fruit back" {
+test "Dona Zefa keeps her word even in a glut" {
   board = board_with(:zefa, to(:acara, 4), to(:acara, 6))
-  expect Rival.zefa.commit(board, each(sober, tempted))
-    == Order { climbs: 4, landing: :acara, hold: 2 }
+  expect Rival.zefa.commit(board, each(sober, tempted)) == Order { climbs: 4, landing: :acara }
 }
 
 test "Tião threatens more than he climbs when he bluffs, and otherwise keeps his word" {
@@ -59,4 +58,11 @@ test "Jaci breaks her word for a small gain only after you have broken yours" {
   expect Rival.jaci.commit(board, sober).climbs == best.climbs + 1
   board.reputations[Int(Seat.you)].broke_last_word = true
   expect Rival.jaci.commit(board, sober).climbs == best.climbs
+}
+
+test "whoever speaks first claims the best landing" {
+  rival = each(Rival.all)
+  today = Day { weather: :fair, openings: [88, 90, 130] }
+  board = Board { today, tomorrow: even_day, mornings_after: 9 }
+  expect rival.announce(board, sober).landing == :combu
 }

@@ -71,7 +71,7 @@ fn Season.your_turn(self) -> Int { @speakers().find(:you) else panic("everyone s
 // Returns the board once each of these rivals has spoken, having heard the ones before.
 fn Season.hear(self, speakers: [Rival], take board: Board) -> Board {
   for rival in speakers {
-    board.words[Int(rival.seat)] = rival.announce(board, @secrets(rival))
+    board = board.with_word(rival.seat, rival.announce(board, @secrets(rival)))
   }
 
   board
@@ -89,9 +89,7 @@ fn Season.open_morning(edit self, today: Day) {
 
 // The rivals hear your word, finish speaking, and seal their orders.
 pub fn Season.commit(self, your_word: Word) -> Commitments {
-  var heard = @board
-  heard.words[Int(Seat.you)] = your_word
-  board = @hear(@speakers_after_you(), heard)
+  board = @hear(@speakers_after_you(), @board.with_word(:you, your_word))
   orders = arrays.map(Rival.all, rival => rival.commit(board, @secrets(rival)))
   Commitments { board, orders }
 }
