@@ -1,0 +1,173 @@
+// All the text that the game prints. Each function returns whole lines, without a final newline.
+import unicode { Align }
+import ./board { Seat }
+import ./grove { longest_wait }
+import ./market { Day, Landing, Weather }
+import ./picker { Refusal }
+import ./report { Line, Report }
+import ./reputation { Word }
+import ./rivals { Rival }
+import ./season { Season }
+
+table weather_note(weather: Weather) -> Str {
+  :fair => "fair"
+  :hot  => "hot: held fruit may spoil"
+  :rain => "rain: 2 climbs at most"
+}
+
+// `layout` has an "l" or an "r" for each column's alignment.
+fn columns(layout: Str, rows: [List<Text>]) -> Text {
+  alignments = layout.bytes.map(side => if side == 'r' { Align.right } else { Align.left })
+  unicode.format_table(rows, alignments).lines().map(line => "  {line}").join("\n")
+}
+
+fn reais(amount: Int) -> Text {
+  if amount < 0 { "-R${amount.abs().with_commas()}" } else { "R${amount.with_commas()}" }
+}
+
+fn palms(count: Int) -> Text { count.with_noun("palm", "palms") }
+
+fn landing_row(label: Text, cell: fn(Landing) -> Text) -> List<Text> {
+  [label] + Landing.all.map(landing => cell(landing))
+}
+
+fn day_row(label: Text, day: Day) -> List<Text> {
+  feast = if day.feast is some(landing) { "; feast at {landing.title}!" } else { "" }
+  landing_row(label, landing => reais(day.opening(landing)))
+    + ["{weather_note(day.weather)}{feast}"]
+}
+
+fn openings(season: Season) -> Text {
+  var rows: List<List<Text>> = [
+    landing_row("Opening price", landing => landing.title),
+    day_row("Today", season.board.today),
+  ]
+
+  if season.board.tomorrow is some(tomorrow) { rows.push(day_row("Tomorrow", tomorrow)) }
+  rows.push(landing_row("Each basket there", landing => reais(-landing.drop)))
+  columns("lrrr", rows)
+}
+
+// The rivals' palms are shown by the public estimate, and never by their real groves.
+fn standings(season: Season) -> Text {
+  var rows: List<List<Text>> = [["Picker", "Purse", "Trust", "Stored", "Ripe palms"]]
+  for seat in Seat.all {
+    known = season.board.reputation(seat)
+    guess = known.estimated_ripe()
+    ripe = if seat is :you {
+      "{season.means(:you).ripe} (they guess {guess})"
+    } else {
+      "about {guess}"
+    }
+
+    rows.push([seat.title, reais(season.purse(seat)), "{known.trust}%", "{known.stored}", ripe])
+  }
+
+  columns("lrrr", rows)
+}
+
+fn ripening(season: Season) -> Text? {
+  var batches = List<Text>()
+  for nights in 1..=min(longest_wait, season.board.mornings_after) {
+    count = season.picker(:you).grove.ripening_in(nights)
+    if count > 0 {
+      batches.push("{count} on morning {season.mornings_played + 1 + nights}")
+    }
+  }
+
+  if batches.is_empty() { none } else { "Your bare palms ripen: {batches.join(", ")}." }
+}
+
+pub fn dawn(season: Season) -> Text {
+  var parts: List<Text> = [
+    "\n=== Morning {season.mornings_played + 1} of {season.mornings} ===",
+    openings(season),
+    standings(season),
+  ]
+
+  if ripening(season) is some(line) { parts.push(line) }
+  if season.board.tomorrow is none {
+    parts.push("This is the last boat. Fruit held back now earns nothing.")
+  }
+
+  parts.join("\n\n") + "\n"
+}
+
+pub fn speech(rival: Rival, word: Word) -> Text {
+  if word.climbs == 0 {
+    return "{rival.seat.title}: \"No climbing for me. Whatever I have goes to {word.landing.title}.\""
+  }
+
+  plan = "{palms(word.climbs)} for {word.landing.title}"
+  saying = match rival {
+    :zefa => "{plan}, as God is my witness."
+    :tiao => "{plan}! I'd stay clear if I were you."
+    :jaci => "I'm thinking {plan}."
+  }
+
+  "{rival.seat.title}: \"{saying}\""
+}
+
+pub fn refusal(reason: Refusal) -> Text {
+  match reason {
+    :over_climb_limit(most) => "In this weather you can climb only {palms(most)}."
+    :too_few_ripe(ripe) => "You have {ripe.with_noun("ripe palm", "ripe palms")}."
+    :too_few_baskets(most) => "You would have {most.with_noun("basket", "baskets")} to hold."
+  }
+}
+
+fn sales_row(line: Line) -> List<Text> {
+  move = line.move
+  load = move.split.load
+  [
+    move.seat.title,
+    "{move.word.climbs} {move.word.landing.title}",
+    "{move.order.climbs} {if load.size() > 0 { load.landing.title } else { "(home)" }}",
+    if line.kept_word { "kept" } else { "BROKEN" },
+    "{load.fresh}",
+    "{load.day_old}",
+    "{move.split.stored}",
+    "{move.split.spoiled}",
+    reais(line.earned),
+  ]
+}
+
+pub fn market_report(report: Report) -> Text {
+  prices = columns("lrrr", [
+    landing_row("", landing => landing.title),
+    landing_row("Baskets landed", landing => "{report.supply.at(landing)}"),
+    landing_row("Fresh price", landing => reais(report.prices[Int(landing)].fresh)),
+    landing_row("Day-old price", landing => reais(report.prices[Int(landing)].day_old)),
+  ])
+
+  var rows: List<List<Text>> = [
+    ["Picker", "Said", "Did", "Word", "Fresh", "Day-old", "Stored", "Spoiled", "Earned"],
+  ]
+
+  for line in report.lines { rows.push(sales_row(line)) }
+  "\nThe morning boat comes in.\n\n{prices}\n\n{columns("llllrrrrr", rows)}"
+}
+
+fn verdict(purses: [Int; 4]) -> Text {
+  yours = purses[Int(Seat.you)]
+  best = Rival.all.map(rival => purses[Int(rival.seat)]).max() else panic("there are rivals")
+  leaders = Rival.all.filter(rival => purses[Int(rival.seat)] == best)
+  names = leaders.map(rival => rival.seat.title).join(" and ")
+  if yours > best { return "You win, {reais(yours - best)} ahead of {names}!" }
+  if yours == best { return "You share the win with {names}." }
+  "{names} {if leaders.size == 1 { "wins" } else { "win" }}, {reais(best - yours)} ahead of you."
+}
+
+pub fn ending(season: Season) -> Text {
+  var rows: List<List<Text>> = [
+    ["Picker", "Purse", "Word kept", "Picked", "Sold", "Stored", "Spoiled"],
+  ]
+  for seat in Seat.all.sorted_by(seat => -season.purse(seat)) {
+    account = season.picker(seat)
+    kept = "{season.board.reputation(seat).words_kept} of {season.mornings_played}"
+    baskets = [account.picked, account.sold, account.stored, account.spoiled]
+    rows.push([Text(seat.title), reais(season.purse(seat)), kept] + baskets.map(count => "{count}"))
+  }
+
+  "\n=== The season is over ===\n\n{columns("lrrrrrr", rows)}\n\n{verdict(season.purses)}"
+}

@@ -1,0 +1,48 @@
+import ./picker { Means, Order }
+import ./report { Move }
+
+test "the report shows prices, earnings and who kept their word" {
+  means = Means { weather: :hot, ripe: 12, stored: 1 }
+  word = Word { climbs: 3, landing: :belem }
+  orders: List<(Seat, Order)> = [
+    (:you, Order { climbs: 3, landing: :belem, hold: 2 }),
+    (:tiao, Order { climbs: 1, landing: :acara, hold: 3 }),
+  ]
+
+  moves = orders.map(((seat, order)) => Move { seat, word, order, split: means.split(order) })
+  expect market_report(Report(Day { weather: :hot, openings: [80, 90, 70] }, moves)) == """
+
+    The morning boat comes in.
+
+                      Acará  Belém  Combu
+      Baskets landed      0      5      0
+      Fresh price      R$75   R$75   R$65
+      Day-old price    R$56   R$56   R$48
+
+      Picker  Said     Did       Word    Fresh  Day-old  Stored  Spoiled  Earned
+      You     3 Belém  3 Belém   kept        4        1       1        1   R$311
+      Tião    3 Belém  1 (home)  BROKEN      0        0       1        2   -R$15
+    """
+}
+
+test "dawn shows your real palms, and when they ripen within the season" {
+  var season = Season(1, 6)
+  sealed = season.commit(Word { climbs: 2, landing: :belem })
+  _ = season.settle(sealed, Order { climbs: 2, landing: :belem })
+  text = dawn(season)
+  expect text.contains("=== Morning 2 of 6 ===")
+  expect text.contains("10 (they guess 10)")
+  expect text.contains("Your bare palms ripen: ")
+}
+
+test "the last morning has a warning, and no forecast" {
+  text = dawn(Season(1, 1))
+  expect text.contains("This is the last boat.") and not text.contains("Tomorrow")
+}
+
+test "the verdict covers a win, a loss and ties" {
+  expect verdict([1500, 10, 300, 20]) == "You win, R$1,200 ahead of Tião!"
+  expect verdict([-5, 10, 3, 2]) == "Dona Zefa wins, R$15 ahead of you."
+  expect verdict([10, 3, 3, 10]) == "You share the win with Jaci."
+  expect verdict([1, 3, 3, 2]) == "Dona Zefa and Tião win, R$2 ahead of you."
+}
