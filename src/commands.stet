@@ -4,7 +4,9 @@ import ./market { Landing }
 import ./picker { Climbs, Order }
 
 // `same` stands for the climbs and the landing that you announced.
-pub type Command = order(Order) | same(hold: Size) | help | quit
+pub type Plan = order(Order) | same(hold: Size)
+
+pub type Command = plan(Plan) | help | quit
 
 pub table Mistake | message: Str {
   unknown         | "Type a number of palms and a landing, as in \"3 belem\", or \"help\"."
@@ -33,11 +35,11 @@ pub fn parse(line: Str) -> Command {
   match words {
     ["help"] | ["?"] => :help
     ["quit"] | ["q"] => :quit
-    ["same", ..] | ["s", ..] => :same(parse_hold(words[1..]))
+    ["same", ..] | ["s", ..] => :plan(:same(parse_hold(words[1..])))
     [digits, place, ..] => {
       number = digits.to_int() else fail Mistake.unknown
       climbs = Climbs.of(number) else fail Mistake.bad_climbs
-      :order(Order { climbs, landing: parse_landing(place), hold: parse_hold(words[2..]) })
+      :plan(:order(Order { climbs, landing: parse_landing(place), hold: parse_hold(words[2..]) }))
     }
     else => fail Mistake.unknown
   }

@@ -1,15 +1,15 @@
 test "a landing can be shortened, and typed with or without its accent" {
   line = each("3 belem", "3 Belém", "3 BELÉM", "  3\tb ", "3 bel hold 0")
-  expect parse(line) == :order(Order { climbs: 3, landing: :belem })
+  expect parse(line) == :plan(:order(Order { climbs: 3, landing: :belem }))
 }
 
 test "every order can be typed" (order: Order) {
-  expect parse("{order.climbs} {order.landing.title} hold {order.hold}") == :order(order)
+  expect parse("{order.climbs} {order.landing.title} hold {order.hold}") == :plan(:order(order))
 }
 
 test "the other commands" {
-  expect parse(each("same", "s")) == :same(0)
-  expect parse("same hold 2") == :same(2)
+  expect parse(each("same", "s")) == :plan(:same(0))
+  expect parse("same hold 2") == :plan(:same(2))
   expect parse(each("help", "?")) == :help
   expect parse(each("quit", "Q")) == :quit
 }

@@ -1,0 +1,19 @@
+Earn more than three rival açaí pickers before the season ends.
+
+Each morning, everyone announces how many palms they'll climb and which landing
+they'll supply. Anyone may lie. The rivals then commit, and you choose for real.
+
+  3 belem          Climb 3 palms, and sell at Belém. "3 b" will do.
+  3 belem hold 2   The same, but keep 2 baskets at home for tomorrow.
+  same             Do just what you announced. "same hold 2" works too.
+  help, quit
+
+- You have 12 palms, and can climb 6 a morning, or 2 in the rain. A climb costs
+  R$15 and fills 2 baskets. The palm then needs 3 to 5 nights to ripen again.
+- Every basket lowers the price at its landing by R$3 to R$5, and at the other
+  two by R$1, down to R$4. All the sellers at a landing get the same price.
+- Held baskets go out with your next load, at 75% of the fresh price. Half of
+  them spoil on a hot night, and none survives a second night.
+- Rivals steer clear of a crowded landing, as far as they believe you. Breaking
+  your word halves their trust. Holding baskets back doesn't break it.
+- Dona Zefa has never told a lie. Tião has. Jaci treats you as you treat her.
