@@ -91,3 +91,16 @@ pub fn Board.forecast(self, seat: Seat) -> Supply {
 
   supply_without(guesses, seat)
 }
+
+// What the others would deliver if each did just as they said, and held nothing back.
+pub fn Board.promised_supply(self, seat: Seat) -> Supply {
+  var supply = Supply {}
+  for other in Seat.all {
+    if other != seat and @word(other) is some(word) {
+      order = Order { climbs: word.climbs, landing: word.landing }
+      supply = supply.plus(@estimated_means(other).split(order).load)
+    }
+  }
+
+  supply
+}

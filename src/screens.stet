@@ -1,9 +1,9 @@
 // All the text that the game prints. Each function returns whole lines, without a final newline.
 import unicode { Align }
-import ./board { Seat }
+import ./board { Board, Seat }
 import ./grove { longest_wait }
 import ./market { Day, Landing, Weather }
-import ./picker { Refusal }
+import ./picker { Means, Order, Refusal }
 import ./report { Line, Report }
 import ./reputation { Word }
 import ./rivals { Rival }
@@ -106,6 +106,22 @@ pub fn speech(rival: Rival, word: Word) -> Text {
   }
 
   "{rival.seat.title}: \"{saying}\""
+}
+
+// It uses only what was said aloud, so it gives away nothing of the rivals' real choices.
+pub fn prospects(board: Board, means: Means) -> Text {
+  outlook = board.outlook(means, board.promised_supply(:you))
+  var rows: List<List<Text>> = [["Palms climbed"]]
+  for landing in Landing.all { rows.push([landing.title]) }
+  for climbs in 0..=means.most_climbs() {
+    rows[0].push("{climbs}")
+    for landing in Landing.all {
+      rows[1 + Int(landing)].push(reais(outlook.earnings(Order { climbs, landing })))
+    }
+  }
+
+  heading = "If they keep their word, and nobody holds fruit back, you would earn:"
+  "{heading}\n\n{columns("lrrrrrrr", rows)}\n"
 }
 
 pub fn refusal(reason: Refusal) -> Text {

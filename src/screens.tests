@@ -1,4 +1,3 @@
-import ./picker { Means, Order }
 import ./report { Move }
 
 test "the report shows prices, earnings and who kept their word" {
@@ -45,4 +44,24 @@ test "the verdict covers a win, a loss and ties" {
   expect verdict([-5, 10, 3, 2]) == "Dona Zefa wins, R$15 ahead of you."
   expect verdict([10, 3, 3, 10]) == "You share the win with Jaci."
   expect verdict([1, 3, 3, 2]) == "Dona Zefa and Tião win, R$2 ahead of you."
+}
+
+test "the prospects take the rivals at their word, and count everyone's stored fruit" {
+  var board = Board {
+    today: Day { weather: :rain, openings: [80, 90, 70] },
+    tomorrow: none,
+    mornings_after: 0,
+    words: [Word { climbs: 2, landing: :belem }; 4],
+  }
+
+  board.reputations[Int(Seat.jaci)].stored = 2
+  expect prospects(board, Means { weather: :rain, ripe: 5, stored: 1 }) == """
+    If they keep their word, and nobody holds fruit back, you would earn:
+
+      Palms climbed     0      1      2
+      Acará          R$46  R$133  R$188
+      Belém          R$33   R$92  R$126
+      Combu          R$38   R$97  R$117
+
+    """
 }
