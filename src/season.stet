@@ -2,7 +2,7 @@
 import arrays
 import random
 import ./board { Board, Seat }
-import ./market { Day }
+import ./market { Day, Landing }
 import ./picker { Means, Order, Picker }
 import ./report { Move, Report }
 import ./reputation { Percent, Word }
@@ -120,6 +120,22 @@ pub fn Season.settle(edit self, take sealed: Commitments, your_order: Order) -> 
   claim result.lines[Int(Seat.you)].move.order == your_order
   claim every rival: Rival {
     result.lines[Int(rival.seat)].move.order == (old sealed.orders)[Int(rival)]
+  }
+
+  // The report judges the words that were really spoken, and its prices are this morning's.
+  claim every seat: Seat {
+    (old sealed.board).word(seat) == result.lines[Int(seat)].move.word
+  }
+
+  claim every landing: Landing {
+    result.prices[Int(landing)] == (old @board.today).prices(landing, result.supply)
+  }
+
+  // Each picker is paid for just the baskets that leave their account, where they chose to sell.
+  claim every seat: Seat {
+    move = result.lines[Int(seat)].move
+    move.split.load.landing == move.order.landing
+      and @picker(seat).sold == (old self).picker(seat).sold + move.split.load.size()
   }
 
   // Each purse changes by just what the report shows.
