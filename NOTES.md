@@ -13,7 +13,25 @@ SPEC.md is a short brief, and these are the readings that the game takes.
 1. Every basket that I pick is sold, stored or spoiled. None vanishes, and none is sold twice.
 2. A palm that I strip gives nothing until it has ripened again.
 3. Everyone at my landing gets the same price as I do for fruit that is just as fresh.
-4. More baskets never raise a price, and each one lowers every price that is above the floor.
+4. More baskets never raise a price, and each one lowers every fresh price that is above the floor.
 5. The rivals commit before they see my real choice.
 6. No basket can be stored for more than one night.
 7. The morning's report tells the truth about who kept their word.
+
+## Other rules
+src/help.txt has the rules that the game prints. These are the rest.
+- The turn to speak goes round. You speak last on the first morning, and one place earlier on each
+  morning after. A speaker hears those who spoke before, and the rivals commit after hearing all.
+- You may announce up to 6 palms whatever the weather or your grove allows, but the rivals believe
+  no more than the weather and their estimate allow.
+- A picker who delivers nothing keeps their word by climbing the number that they announced.
+- Trust starts at 70%. A kept word wins back a third of what's missing.
+- Fresh baskets are held before day-old ones, and a day-old basket that is held spoils.
+- A hot day's losses fall on the night after it. They are rounded down, and so is the day-old price.
+- One morning in five is rainy, and one in five is hot. One in four has a feast, which adds R$45 to
+  one landing's opening price. Tomorrow's forecast is always right.
+- Tião bluffs about as often as he is trusted. Jaci breaks her word to gain more than R$25, or to
+  gain anything on the morning after you broke yours.
+- A purse can go below zero. Baskets still stored at the end are worth nothing. A tie is shared.
+- A line that is refused is asked for again, and costs nothing. `quit`, or the end of the input,
+  ends the game with exit code 0 and no winner.
