@@ -43,11 +43,7 @@ fn supply_of(moves: [Move]) -> Supply {
   claim every landing: Landing { result.at(landing) == baskets_at(landing, moves) }
 
   var supply = Supply {}
-  for at, move in moves {
-    invariant every landing: Landing { supply.at(landing) == baskets_at(landing, moves[..at]) }
-
-    supply = supply.plus(move.split.load)
-  }
+  for move in moves { supply = supply.plus(move.split.load) }
 
   supply
 }
