@@ -15,7 +15,7 @@ pub data Board {
   today: Day,
   // This is none on the last morning.
   tomorrow: Day?,
-  mornings_after: Size,
+  mornings_after: Int,
   reputations: [Reputation; 4] = [Reputation {}; 4],
   // A picker who hasn't spoken yet has no word.
   words: [Word?; 4] = [none; 4],

@@ -57,3 +57,11 @@ test "a wrong option exits with 2" with scenarios {
   arguments = each("--mornings 0", "--seed x", "extra")
   with_game(() => { expect run_command(arguments).exit_code == 2 })
 }
+
+test "a season can be as long as any number" with scenarios {
+  mornings = each("92337203685477580", "9223372036854775807")
+  with_game(() => {
+    output = transcript("1 b\nsame\n", "--seed 1 --mornings {mornings}")
+    expect output.contains("=== Morning 2 of {mornings} ===")
+  })
+}

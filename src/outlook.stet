@@ -16,7 +16,7 @@ pub data Outlook {
   today: Day,
   // This is none on the last morning.
   tomorrow: Day?,
-  mornings_after: Size,
+  mornings_after: Int,
   means: Means,
   others: Supply,
 }
@@ -58,7 +58,9 @@ fn Outlook.worth_of_palms(self, climbs: Int) -> Int {
   var worth = 0
   for climbed in 0..climbs {
     ripe = @means.ripe - climbed
-    if ripe <= @mornings_after * steady_climbs { worth += scarcity_step * (palm_count - ripe) }
+    if ripe.ceil_div(steady_climbs) <= @mornings_after {
+      worth += scarcity_step * (palm_count - ripe)
+    }
   }
 
   worth
