@@ -1,5 +1,4 @@
 // The whole game. Each morning, the pickers speak in turn, the rivals commit, and you act.
-import arrays
 import random
 import ./board { Board, Seat }
 import ./market { Day, Landing }
@@ -24,7 +23,7 @@ pub type Season {
 }
 
 // The rivals' sealed orders for one morning. Other modules can read only what was said aloud.
-pub unique type Commitments { pub readonly board: Board, orders: [Order; 3] }
+pub unique type Commitments { pub readonly board: Board, orders: List<Order> }
 
 pub fn Season.new(seed: Int, mornings: Mornings) -> Season {
   var luck = random.stream(seed, 0)
@@ -90,7 +89,7 @@ fn Season.open_morning(edit self, today: Day) {
 // The rivals hear your word, finish speaking, and seal their orders.
 pub fn Season.commit(self, your_word: Word) -> Commitments {
   board = @hear(@speakers_after_you(), @board.with_word(:you, your_word))
-  orders = arrays.map(Rival.all, rival => rival.commit(board, @secrets(rival)))
+  orders = Rival.all.map(rival => rival.commit(board, @secrets(rival)))
   Commitments { board, orders }
 }
 
