@@ -85,6 +85,9 @@ pub fn Picker.work(edit self, order: Order, weather: Weather, edit rng: random.R
     if wait > 0 { @grove.waits[at] == wait - 1 }
   }
 
+  // Each climb uses up a ripe palm, which isn't among those that are ripe tomorrow.
+  claim @grove.ripe() == (old @grove).ripe() - order.climbs + (old @grove).ripening_in(1)
+
   split = @means(weather).split(order)
   @picked += @grove.strip(order.climbs, edit rng)
   @sold += split.load.size()
