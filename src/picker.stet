@@ -35,6 +35,16 @@ pub fn Means.refusal(self, order: Order) -> Refusal? {
 pub fn Means.split(self, order: Order) -> Split {
   require order.hold <= @baskets(order.climbs)
 
+  // Just the baskets that are held stay at home, and the fresh ones among them are the first.
+  claim result.stored + result.spoiled == order.hold
+  claim result.load.fresh == max(2 * order.climbs - order.hold, 0)
+
+  // A hot night spoils half of the fresh baskets that are held, and any other night spoils none.
+  claim {
+    held_fresh = min(order.hold, 2 * order.climbs)
+    result.stored == held_fresh - if @weather is :hot { held_fresh / 2 } else { 0 }
+  }
+
   picked = order.climbs * baskets_per_palm
   held_fresh = min(order.hold, picked)
   held_old = order.hold - held_fresh
@@ -75,6 +85,7 @@ pub fn Picker.work(edit self, order: Order, weather: Weather, edit rng: random.R
   claim @sold == old @sold + result.load.fresh + result.load.day_old
   claim @stored == result.stored and @spoiled == old @spoiled + result.spoiled
   claim result.load.landing == order.landing
+  claim result == (old self).means(weather).split(order)
 
   // Only today's fruit is sold as fresh or stored, so nothing is kept for a second night.
   claim result.load.fresh + @stored <= 2 * order.climbs

@@ -137,6 +137,15 @@ pub fn Season.settle(edit self, take sealed: Commitments, your_order: Order) -> 
       and @picker(seat).sold == (old self).picker(seat).sold + move.split.load.size()
   }
 
+  // What is sold, stored and spoiled follows from the order, the store and this morning's weather.
+  claim every seat: Seat {
+    move = result.lines[Int(seat)].move
+    move.split == (old self).means(seat).split(move.order)
+      and @picker(seat).stored == move.split.stored
+      and @picker(seat).spoiled == (old self).picker(seat).spoiled + move.split.spoiled
+      and @picker(seat).picked == (old self).picker(seat).picked + 2 * move.order.climbs
+  }
+
   // Each purse changes by just what the report shows.
   claim every seat: Seat {
     @purse(seat) == (old self).purse(seat) + result.lines[Int(seat)].earned

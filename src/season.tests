@@ -98,3 +98,15 @@ test "rivals who speak before you plan for today's weather, and not yesterday's"
     _ = season.play(modest)
   }
 }
+
+test "only a hot morning's held fruit spoils in a real season" {
+  var season = Season(1, 30), seen = Set<Text>()
+  while not season.is_over() {
+    weather = season.board.today.weather
+    split = season.play(Turn { ..modest, hold: 3 }).lines[Int(Seat.you)].move.split
+    expect (split.stored, split.spoiled) == if weather is :hot { (2, 1) } else { (3, 0) }
+    seen.add(weather.name)
+  }
+
+  expect seen.size == 3
+}
