@@ -44,3 +44,14 @@ pub fn Grove.pass_night(edit self) {
     if wait > 0 { wait -= 1 }
   }
 }
+
+// How a grove changes from one dawn to the next, with `climbs` palms stripped in between.
+pub spec fn is_one_night_later(before: Grove, after: Grove, climbs: Int) -> Bool {
+  // A bare palm comes just one night nearer to ripe. A ripe one stays so, or else is stripped and
+  // has passed the first of its three to five nights.
+  has_ripened = every at, wait in before.waits {
+    if wait > 0 { after.waits[at] == wait - 1 } else { after.waits[at] is 0 | 2..=4 }
+  }
+
+  has_ripened and after.ripe() == before.ripe() - climbs + before.ripening_in(1)
+}

@@ -1,6 +1,6 @@
 // One picker's morning of work, and the account of every basket that they have picked.
 import random
-import ./grove { Grove, baskets_per_palm }
+import ./grove { Grove, baskets_per_palm, is_one_night_later }
 import ./market { Landing, Load, Prices, Weather }
 
 // The wage of the helper who strips the bunches.
@@ -91,13 +91,8 @@ pub fn Picker.work(edit self, order: Order, weather: Weather, edit rng: random.R
   claim result.load.fresh + @stored <= 2 * order.climbs
   claim result.load.day_old <= old @stored
 
-  // A bare palm is left alone, and comes just one night nearer to ripe.
-  claim every at, wait in old @grove.waits {
-    if wait > 0 { @grove.waits[at] == wait - 1 }
-  }
-
-  // Each climb uses up a ripe palm, which isn't among those that are ripe tomorrow.
-  claim @grove.ripe() == (old @grove).ripe() - order.climbs + (old @grove).ripening_in(1)
+  // Each climb uses up a ripe palm, and just one night passes.
+  claim is_one_night_later(old @grove, @grove, order.climbs)
 
   split = @means(weather).split(order)
   @picked += @grove.strip(order.climbs, edit rng)

@@ -1,6 +1,7 @@
 // The whole game. Each morning, the pickers speak in turn, the rivals commit, and you act.
 import random
 import ./board { Board, Seat }
+import ./grove { is_one_night_later }
 import ./market { Day, Landing }
 import ./picker { Means, Order, Picker }
 import ./report { Move, Report }
@@ -144,6 +145,12 @@ pub fn Season.settle(edit self, take sealed: Commitments, your_order: Order) -> 
       and @picker(seat).stored == move.split.stored
       and @picker(seat).spoiled == (old self).picker(seat).spoiled + move.split.spoiled
       and @picker(seat).picked == (old self).picker(seat).picked + 2 * move.order.climbs
+  }
+
+  // Just one night passes for each grove, which loses a ripe palm for each climb.
+  claim every seat: Seat {
+    climbs = result.lines[Int(seat)].move.order.climbs
+    is_one_night_later((old self).picker(seat).grove, @picker(seat).grove, climbs)
   }
 
   // Each purse changes by just what the report shows.

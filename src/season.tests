@@ -110,3 +110,20 @@ test "only a hot morning's held fruit spoils in a real season" {
 
   expect seen.size == 3
 }
+
+test "every grove passes one night each morning" (seed: u8, turns: [Turn; 6]) {
+  var season = Season(seed, turns.size)
+  for turn in turns {
+    before = Seat.all.map(seat => season.picker(seat).grove)
+    lines = season.play(turn).lines
+    for seat in Seat.all {
+      var stripped = 0
+      for at, wait in before[Int(seat)].waits {
+        now = season.picker(seat).grove.waits[at]
+        if wait > 0 { expect now == wait - 1 } else if now > 0 { stripped += 1 }
+      }
+
+      expect stripped == lines[Int(seat)].move.order.climbs
+    }
+  }
+}
