@@ -31,7 +31,26 @@ fn next_trust(trust: Percent, kept_word: Bool) -> Percent {
   if kept_word { trust + (100 - trust).ceil_div(3) } else { trust / 2 }
 }
 
+// How a reputation changes with one morning's climbs, stored baskets and word.
+pub spec fn is_recorded(
+  before: Reputation,
+  after: Reputation,
+  climbs: Int,
+  stored: Int,
+  kept_word: Bool,
+) -> Bool {
+  trust = if kept_word { 100 - (100 - before.trust) * 2 / 3 } else { before.trust / 2 }
+  after.trust == trust
+    and after.words_kept == before.words_kept + (if kept_word { 1 } else { 0 })
+    and after.broke_last_word != kept_word
+    and after.stored == stored
+    and after.recent_climbs[0] == climbs
+    and every at in 1..4 { after.recent_climbs[at] == before.recent_climbs[at - 1] }
+}
+
 pub fn Reputation.record(edit self, climbs: Climbs, stored: Size, kept_word: Bool) {
+  claim is_recorded(old self, self, climbs, stored, kept_word)
+
   @trust = next_trust(@trust, kept_word)
   if kept_word { @words_kept += 1 }
   @broke_last_word = not kept_word

@@ -5,7 +5,7 @@ import ./grove { is_one_night_later }
 import ./market { Day, Landing }
 import ./picker { Means, Order, Picker }
 import ./report { Move, Report }
-import ./reputation { Percent, Word }
+import ./reputation { Percent, Word, is_recorded }
 import ./rivals { Rival, Secrets }
 
 pub type Mornings = Int where it >= 1
@@ -151,6 +151,18 @@ pub fn Season.settle(edit self, take sealed: Commitments, your_order: Order) -> 
   claim every seat: Seat {
     climbs = result.lines[Int(seat)].move.order.climbs
     is_one_night_later((old self).picker(seat).grove, @picker(seat).grove, climbs)
+  }
+
+  // The river remembers what each picker really did, and not what they said.
+  claim every seat: Seat {
+    line = result.lines[Int(seat)]
+    is_recorded(
+      (old @board).reputation(seat),
+      @board.reputation(seat),
+      line.move.order.climbs,
+      line.move.split.stored,
+      line.kept_word,
+    )
   }
 
   // Each purse changes by just what the report shows.

@@ -127,3 +127,9 @@ test "every grove passes one night each morning" (seed: u8, turns: [Turn; 6]) {
     }
   }
 }
+
+test "ripe palms are estimated from what was climbed, and not from what was said" {
+  var season = Season(1, 2)
+  _ = season.play(Turn { ..modest, word: Word { climbs: 6, landing: :belem }, climbs: 1 })
+  expect season.board.estimated_means(:you).ripe == 11
+}
