@@ -75,6 +75,9 @@ fn print_speeches(speakers: [Rival], board: Board) {
 }
 
 fn play_morning(edit season: Season) {
+  proved require season.is_at_dawn()
+  claim if succeeds { season.is_over() or season.is_at_dawn() }
+
   // The rivals commit before your real choice is even asked for, and never again after it.
   claim before ask_order(_, _) { Season.commit returned _ }
   claim before Season.commit(_, _) { ask_order never called }
@@ -95,7 +98,12 @@ fn play(seed: Int, mornings: Mornings) {
   Console.print("BASKETS FOR THE MORNING BOAT (season {seed})\n")
   Console.print(help_text.trim_end())
   var season = Season(seed, mornings)
-  while not season.is_over() { play_morning(edit season) }
+  while not season.is_over() {
+    invariant season.is_over() or season.is_at_dawn()
+
+    play_morning(edit season)
+  }
+
   Console.print(screens.ending(season))
 }
 

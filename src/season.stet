@@ -26,7 +26,16 @@ pub type Season {
 // The rivals' sealed orders for one morning. Other modules can read only what was said aloud.
 pub unique type Commitments { pub readonly board: Board, orders: List<Order> }
 
+// How every morning begins: just those who speak before you have given their word.
+pub spec fn Season.is_at_dawn(self) -> Bool {
+  (@board.tomorrow is none) == (@mornings_played + 1 >= @mornings) and every seat: Seat {
+    (@board.word(seat) is not none) == (Int(seat) > @mornings_played % 4)
+  }
+}
+
 pub fn Season.new(seed: Int, mornings: Mornings) -> Season {
+  claim result.is_at_dawn()
+
   var luck = random.stream(seed, 0)
   today = Day.draw(edit luck)
   var season = Season {
@@ -59,10 +68,18 @@ fn Season.speakers(self) -> List<Seat> {
 }
 
 pub fn Season.speakers_before_you(self) -> List<Rival> {
+  claim every rival: Rival {
+    result.has(rival) == (Int(rival.seat) > @mornings_played % 4)
+  }
+
   @speakers()[..@your_turn()].filter_map(seat => Rival.at(seat))
 }
 
 pub fn Season.speakers_after_you(self) -> List<Rival> {
+  claim every rival: Rival {
+    result.has(rival) == (Int(rival.seat) <= @mornings_played % 4)
+  }
+
   @speakers()[@your_turn()..].filter_map(seat => Rival.at(seat))
 }
 
@@ -70,6 +87,13 @@ fn Season.your_turn(self) -> Int { @speakers().find(:you) else panic("everyone s
 
 // Returns the board once each of these rivals has spoken, having heard the ones before.
 fn Season.hear(self, speakers: [Rival], take board: Board) -> Board {
+  claim result == Board { ..old board, words: result.words }
+  claim result.word(:you) == (old board).word(:you)
+  claim every rival: Rival {
+    word = result.word(rival.seat)
+    if speakers.has(rival) { word is not none } else { word == (old board).word(rival.seat) }
+  }
+
   for rival in speakers {
     board = board.with_word(rival.seat, rival.announce(board, @secrets(rival)))
   }
@@ -78,6 +102,8 @@ fn Season.hear(self, speakers: [Rival], take board: Board) -> Board {
 }
 
 fn Season.open_morning(edit self, today: Day) {
+  claim @is_at_dawn()
+
   mornings_after = @mornings - @mornings_played - 1
   tomorrow = if mornings_after > 0 { Day.draw(edit @luck) } else { none }
   for edit whim in @whims { whim = @luck.below(100) }
@@ -89,6 +115,15 @@ fn Season.open_morning(edit self, today: Day) {
 
 // The rivals hear your word, finish speaking, and seal their orders.
 pub fn Season.commit(self, your_word: Word) -> Commitments {
+  proved require @is_at_dawn()
+
+  // Everyone has spoken, and nobody has changed a word that you had already heard.
+  claim result.board.word(:you) == your_word
+  claim every seat: Seat { result.board.word(seat) is not none }
+  claim every seat: Seat {
+    if @board.word(seat) is some(heard) { result.board.word(seat) == heard }
+  }
+
   board = @hear(@speakers_after_you(), @board.with_word(:you, your_word))
   orders = Rival.all.map(rival => rival.commit(board, @secrets(rival)))
   Commitments { board, orders }
@@ -113,6 +148,7 @@ fn Season.record(edit self, report: Report) {
 // Carries out everyone's orders, and moves on to the next morning.
 pub fn Season.settle(edit self, take sealed: Commitments, your_order: Order) -> Report {
   require not @is_over(), @means(:you).refusal(your_order) is none
+  proved require @is_at_dawn()
 
   // Whatever you choose, each rival does just what they committed to.
   claim result.lines.size == 4
@@ -169,6 +205,9 @@ pub fn Season.settle(edit self, take sealed: Commitments, your_order: Order) -> 
   claim every seat: Seat {
     @purse(seat) == (old self).purse(seat) + result.lines[Int(seat)].earned
   }
+
+  claim @mornings_played == old @mornings_played + 1
+  claim @is_over() or @is_at_dawn()
 
   var moves: List<Move> = [@work(:you, sealed.board, your_order)]
   for rival in Rival.all {

@@ -133,3 +133,16 @@ test "ripe palms are estimated from what was climbed, and not from what was said
   _ = season.play(Turn { ..modest, word: Word { climbs: 6, landing: :belem }, climbs: 1 })
   expect season.board.estimated_means(:you).ripe == 11
 }
+
+test "a word that you heard before speaking is the word that the report judges" (
+  seed: u8,
+  turns: [Turn; 5],
+) {
+  var season = Season(seed, turns.size)
+  for turn in turns {
+    heard = season.board.with_word(:you, turn.word)
+    for line in season.play(turn).lines {
+      if heard.word(line.move.seat) is some(word) { expect line.move.word == word }
+    }
+  }
+}
