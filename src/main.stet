@@ -56,6 +56,8 @@ fn ask_word() -> Word {
 }
 
 fn ask_order(word: Word, means: Means) -> Order {
+  claim if succeeds { means.allows(result) }
+
   loop {
     order = match ask("What do you really do? (\"same\", or as in \"2 combu hold 1\")") {
       :order(order) => order

@@ -73,17 +73,28 @@ pub fn Outlook.value(self, order: Order) -> Int {
 }
 
 fn Outlook.best_of(self, orders: [Order]) -> Order {
+  claim orders.has(result)
+
   orders.max_by(order => @value(order)) else panic("holding nothing is always allowed")
 }
 
 // The best order that climbs this many palms and goes to this landing.
 pub fn Outlook.best_hold(self, climbs: Climbs, landing: Landing) -> Order {
+  claim result.climbs == climbs and result.landing == landing
+  claim result.hold <= @means.baskets(climbs)
+
   @best_of(List.filled_by(@means.baskets(climbs) + 1, hold => Order { climbs, landing, hold }))
 }
 
 // The best order that goes to this landing.
 pub fn Outlook.best_at(self, landing: Landing) -> Order {
+  claim @means.allows(result) and result.landing == landing
+
   @best_of(List.filled_by(@means.most_climbs() + 1, climbs => @best_hold(climbs, landing)))
 }
 
-pub fn Outlook.best_reply(self) -> Order { @best_of(Landing.all.map(landing => @best_at(landing))) }
+pub fn Outlook.best_reply(self) -> Order {
+  claim @means.allows(result)
+
+  @best_of(Landing.all.map(landing => @best_at(landing)))
+}

@@ -24,7 +24,16 @@ pub fn Means.most_climbs(self) -> Climbs { min(@ripe, @weather.climb_limit) }
 
 pub fn Means.baskets(self, climbs: Climbs) -> Int { @stored + climbs * baskets_per_palm }
 
+// The limits on an order, in the numbers that the game's rules give.
+pub spec fn Means.allows(self, order: Order) -> Bool {
+  order.climbs <= (if @weather is :rain { 2 } else { 6 })
+    and order.climbs <= @ripe
+    and order.hold <= @stored + 2 * order.climbs
+}
+
 pub fn Means.refusal(self, order: Order) -> Refusal? {
+  claim (result is none) == @allows(order)
+
   if order.climbs > @weather.climb_limit { return :over_climb_limit(@weather.climb_limit) }
   if order.climbs > @ripe { return :too_few_ripe(@ripe) }
   if order.hold > @baskets(order.climbs) { return :too_few_baskets(@baskets(order.climbs)) }
@@ -79,6 +88,7 @@ pub fn Picker.means(self, weather: Weather) -> Means {
 // Climbs, loads the canoe, and lets the night pass.
 pub fn Picker.work(edit self, order: Order, weather: Weather, edit rng: random.Rng) -> Split {
   require @means(weather).refusal(order) is none
+  proved require @means(weather).allows(order)
 
   // The account agrees with the palms that were climbed and the load that left.
   claim @picked == old @picked + 2 * order.climbs

@@ -31,6 +31,8 @@ fn Rival.is_bluffing(self, board: Board, secrets: Secrets) -> Bool {
 
 // Tries naming each landing, to see how far the others would make way there.
 fn Rival.best_plan(self, board: Board, secrets: Secrets) -> Order {
+  claim secrets.means.allows(result)
+
   usual_climbs = @outlook(board, secrets).best_reply().climbs
   plans = Landing.all.map(landing => {
     outlook = @outlook(board.with_word(@seat, Word { climbs: usual_climbs, landing }), secrets)
@@ -42,8 +44,16 @@ fn Rival.best_plan(self, board: Board, secrets: Secrets) -> Order {
   best
 }
 
+// The rival has spoken, and can climb what they said unless it's a bluff.
+pub spec fn Rival.has_sound_word(self, board: Board, secrets: Secrets) -> Bool {
+  board.word(@seat) is some(word)
+    and (@is_bluffing(board, secrets) or word.climbs <= secrets.means.most_climbs())
+}
+
 // A bluff names the landing that the rival wants, and enough palms to scare the others away.
 pub fn Rival.announce(self, board: Board, secrets: Secrets) -> Word {
+  claim @is_bluffing(board, secrets) or result.climbs <= secrets.means.most_climbs()
+
   best = @best_plan(board, secrets)
   threat = board.estimated_means(@seat).most_climbs()
   climbs = if @is_bluffing(board, secrets) { max(threat, best.climbs) } else { best.climbs }
@@ -59,6 +69,15 @@ fn Rival.would_break_word(self, board: Board, gain: Int) -> Bool {
 
 // Chooses the rival's real order, once everyone has spoken.
 pub fn Rival.commit(self, board: Board, secrets: Secrets) -> Order {
+  proved require @has_sound_word(board, secrets)
+
+  claim secrets.means.allows(result)
+
+  // Dona Zefa never tells a lie.
+  claim if self is :zefa {
+    board.word(:zefa) == Word { climbs: result.climbs, landing: result.landing }
+  }
+
   outlook = @outlook(board, secrets)
   best = outlook.best_reply()
   if @is_bluffing(board, secrets) { return best }

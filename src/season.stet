@@ -4,7 +4,7 @@ import ./board { Board, Seat }
 import ./grove { is_one_night_later }
 import ./market { Day, Landing }
 import ./picker { Means, Order, Picker }
-import ./report { Move, Report }
+import ./report { Line, Move, Report }
 import ./reputation { Percent, Word, is_recorded }
 import ./rivals { Rival, Secrets }
 
@@ -26,11 +26,27 @@ pub type Season {
 // The rivals' sealed orders for one morning. Other modules can read only what was said aloud.
 pub unique type Commitments { pub readonly board: Board, orders: List<Order> }
 
-// How every morning begins: just those who speak before you have given their word.
+// How every morning begins: just those who speak before you have given their word, and each of
+// them has planned with this morning's means.
 pub spec fn Season.is_at_dawn(self) -> Bool {
-  (@board.tomorrow is none) == (@mornings_played + 1 >= @mornings) and every seat: Seat {
+  is_last = @mornings_played + 1 >= @mornings
+  spoke_in_turn = every seat: Seat {
     (@board.word(seat) is not none) == (Int(seat) > @mornings_played % 4)
   }
+
+  (@board.tomorrow is none) == is_last and spoke_in_turn and @has_sound_words(@board)
+}
+
+spec fn Season.has_sound_words(self, board: Board) -> Bool {
+  every rival: Rival {
+    board.word(rival.seat) is none or rival.has_sound_word(board, @secrets(rival))
+  }
+}
+
+// Every rival's sealed order is one that the weather, their palms and their store allow.
+pub spec fn Season.allows(self, sealed: Commitments) -> Bool {
+  sealed.orders.size == 3
+    and every rival: Rival { @means(rival.seat).allows(sealed.orders[Int(rival)]) }
 }
 
 pub fn Season.new(seed: Int, mornings: Mornings) -> Season {
@@ -87,6 +103,9 @@ fn Season.your_turn(self) -> Int { @speakers().find(:you) else panic("everyone s
 
 // Returns the board once each of these rivals has spoken, having heard the ones before.
 fn Season.hear(self, speakers: [Rival], take board: Board) -> Board {
+  proved require @has_sound_words(board)
+
+  claim @has_sound_words(result)
   claim result == Board { ..old board, words: result.words }
   claim result.word(:you) == (old board).word(:you)
   claim every rival: Rival {
@@ -103,6 +122,7 @@ fn Season.hear(self, speakers: [Rival], take board: Board) -> Board {
 
 fn Season.open_morning(edit self, today: Day) {
   claim @is_at_dawn()
+  claim @board.today == today and @board.reputations == old @board.reputations
 
   mornings_after = @mornings - @mornings_played - 1
   tomorrow = if mornings_after > 0 { Day.draw(edit @luck) } else { none }
@@ -117,6 +137,8 @@ fn Season.open_morning(edit self, today: Day) {
 pub fn Season.commit(self, your_word: Word) -> Commitments {
   proved require @is_at_dawn()
 
+  claim @allows(result)
+
   // Everyone has spoken, and nobody has changed a word that you had already heard.
   claim result.board.word(:you) == your_word
   claim every seat: Seat { result.board.word(seat) is not none }
@@ -130,6 +152,8 @@ pub fn Season.commit(self, your_word: Word) -> Commitments {
 }
 
 fn Season.work(edit self, seat: Seat, spoken: Board, order: Order) -> Move {
+  proved require spoken.word(seat) is not none, @means(seat).allows(order)
+
   word = spoken.word(seat) else panic("everyone has spoken")
 
   // allow(slow-guard): checking that the order is allowed only counts twelve palms.
@@ -137,7 +161,26 @@ fn Season.work(edit self, seat: Seat, spoken: Board, order: Order) -> Move {
   Move { seat, word, order, split }
 }
 
+// The purse changes by just what the line shows. The river remembers what the picker really did,
+// and not what they said.
+spec fn has_recorded(before: Season, after: Season, line: Line) -> Bool {
+  Move { seat, order, split, .. } = line.move
+  after.purse(seat) == before.purse(seat) + line.earned
+    and is_recorded(
+      before.board.reputation(seat),
+      after.board.reputation(seat),
+      order.climbs,
+      split.stored,
+      line.kept_word,
+    )
+}
+
 fn Season.record(edit self, report: Report) {
+  proved require report.lines.size == 4
+  proved require every seat: Seat { report.lines[Int(seat)].move.seat == seat }
+
+  claim every seat: Seat { has_recorded(old self, self, report.lines[Int(seat)]) }
+
   for line in report.lines {
     move = line.move
     @purses[Int(move.seat)] += line.earned
@@ -148,7 +191,8 @@ fn Season.record(edit self, report: Report) {
 // Carries out everyone's orders, and moves on to the next morning.
 pub fn Season.settle(edit self, take sealed: Commitments, your_order: Order) -> Report {
   require not @is_over(), @means(:you).refusal(your_order) is none
-  proved require @is_at_dawn()
+  proved require @is_at_dawn(), @means(:you).allows(your_order), @allows(sealed)
+  proved require every seat: Seat { sealed.board.word(seat) is not none }
 
   // Whatever you choose, each rival does just what they committed to.
   claim result.lines.size == 4
@@ -189,22 +233,8 @@ pub fn Season.settle(edit self, take sealed: Commitments, your_order: Order) -> 
     is_one_night_later((old self).picker(seat).grove, @picker(seat).grove, climbs)
   }
 
-  // The river remembers what each picker really did, and not what they said.
-  claim every seat: Seat {
-    line = result.lines[Int(seat)]
-    is_recorded(
-      (old @board).reputation(seat),
-      @board.reputation(seat),
-      line.move.order.climbs,
-      line.move.split.stored,
-      line.kept_word,
-    )
-  }
-
-  // Each purse changes by just what the report shows.
-  claim every seat: Seat {
-    @purse(seat) == (old self).purse(seat) + result.lines[Int(seat)].earned
-  }
+  // Each purse and each reputation changes by just what the report shows.
+  claim every seat: Seat { has_recorded(old self, self, result.lines[Int(seat)]) }
 
   claim @mornings_played == old @mornings_played + 1
   claim @is_over() or @is_at_dawn()
