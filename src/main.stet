@@ -42,6 +42,13 @@ fn ask(question: Str) -> Plan {
 }
 
 fn ask_word() -> Word {
+  // Your word is the last plan that you typed.
+  claim if succeeds {
+    last ask returned :order(typed)
+      and typed.climbs == result.climbs
+      and typed.landing == result.landing
+  }
+
   loop {
     match ask("What do you announce? (palms and landing, as in \"3 belem\")") {
       :order(order) if order.hold == 0 => return Word {
@@ -55,8 +62,18 @@ fn ask_word() -> Word {
   }
 }
 
+// An order is the one that you typed, and "same" is just what you announced.
+spec fn is_meant(plan: Plan, word: Word, order: Order) -> Bool {
+  match plan {
+    :order(typed) => order == typed
+    :same(hold) =>
+      order.climbs == word.climbs and order.landing == word.landing and order.hold == hold
+  }
+}
+
 fn ask_order(word: Word, means: Means) -> Order {
   claim if succeeds { means.allows(result) }
+  claim if succeeds { last ask returned plan and is_meant(plan, word, result) }
 
   loop {
     order = match ask("What do you really do? (\"same\", or as in \"2 combu hold 1\")") {
@@ -83,6 +100,15 @@ fn play_morning(edit season: Season) {
   // The rivals commit before your real choice is even asked for, and never again after it.
   claim before ask_order(_, _) { Season.commit returned _ }
   claim before Season.commit(_, _) { ask_order never called }
+
+  // The morning is settled once, with the word and the order that you gave.
+  claim before ask_order(word, _) { last ask_word returned said and said == word }
+  claim before Season.settle(_, sealed, _) {
+    last ask_word returned said and sealed.board.word(:you) == said
+  }
+
+  claim before Season.settle(_, _, order) { last ask_order returned chosen and chosen == order }
+  claim if succeeds { season.mornings_played == old season.mornings_played + 1 }
 
   Console.print(screens.dawn(season))
   print_speeches(season.speakers_before_you(), season.board)

@@ -65,3 +65,12 @@ test "a season can be as long as any number" with scenarios {
     expect output.contains("=== Morning 2 of {mornings} ===")
   })
 }
+
+test "\"same\" keeps your word at every landing" with scenarios {
+  landing = each("Acará", "Belém", "Combu")
+  with_game(() => {
+    output = transcript("2 {landing}\nsame hold 1\n")
+    expect output == transcript("2 {landing}\n2 {landing} hold 1\n")
+    expect output.contains("You        2 {landing}  2 {landing}  kept")
+  })
+}
