@@ -87,6 +87,11 @@ fn ask_order(word: Word, means: Means) -> Order {
 }
 
 fn print_speeches(speakers: [Rival], board: Board) {
+  proved require every rival in speakers { board.word(rival.seat) is not none }
+
+  claim before screens.speech(rival, word) { board.word(rival.seat) == word }
+  claim screens.speech.calls.size == speakers.size
+
   for rival in speakers {
     word = board.word(rival.seat) else panic("these rivals have spoken")
     Console.print(screens.speech(rival, word))
@@ -100,6 +105,19 @@ fn play_morning(edit season: Season) {
   // The rivals commit before your real choice is even asked for, and never again after it.
   claim before ask_order(_, _) { Season.commit returned _ }
   claim before Season.commit(_, _) { ask_order never called }
+
+  // You hear every rival before you choose, and the report judges the very words that you heard.
+  claim before ask_order(_, _) {
+    every rival: Rival {
+      any print_speeches(speakers, _) returned _ { speakers.has(rival) }
+    }
+  }
+
+  claim before Season.settle(_, sealed, _) {
+    every print_speeches(speakers, heard) returned _ {
+      every rival in speakers { heard.word(rival.seat) == sealed.board.word(rival.seat) }
+    }
+  }
 
   // The morning is settled once, with the word and the order that you gave.
   claim before ask_order(word, _) { last ask_word returned said and said == word }

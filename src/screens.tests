@@ -65,3 +65,18 @@ test "the prospects take the rivals at their word, and count everyone's stored f
 
     """
 }
+
+test "a rival says aloud just the palms and the landing of their word" {
+  (rival, climbs, landing) = (each(Rival.all), each(1..=6), each(Landing.all))
+  text = speech(rival, Word { climbs, landing })
+  expect text.starts_with("{rival.seat.title}: ")
+  expect text.contains("{climbs} {if climbs == 1 { "palm" } else { "palms" }} for {landing.title}")
+  expect text.bytes.count(byte => byte.is_digit()) == 1
+  expect Landing.all.count(named => text.contains(named.title)) == 1
+}
+
+test "a rival who won't climb still names a landing" {
+  (rival, landing) = (each(Rival.all), each(Landing.all))
+  expect speech(rival, Word { climbs: 0, landing })
+    == "{rival.seat.title}: \"No climbing for me. Whatever I have goes to {landing.title}.\""
+}
