@@ -1,7 +1,7 @@
 // All the text that the game prints. Each function returns whole lines, without a final newline.
 import unicode { Align }
 import ./board { Board, Seat }
-import ./grove { longest_wait }
+import ./grove { Grove, longest_wait }
 import ./market { Day, Landing, Weather }
 import ./picker { Means, Order, Refusal }
 import ./report { Line, Report }
@@ -37,60 +37,66 @@ fn day_row(label: Text, day: Day) -> List<Text> {
     + ["{weather_note(day.weather)}{feast}"]
 }
 
-fn openings(season: Season) -> Text {
+fn openings(board: Board) -> Text {
   var rows: List<List<Text>> = [
     landing_row("Opening price", landing => landing.title),
-    day_row("Today", season.board.today),
+    day_row("Today", board.today),
   ]
 
-  if season.board.tomorrow is some(tomorrow) { rows.push(day_row("Tomorrow", tomorrow)) }
+  if board.tomorrow is some(tomorrow) { rows.push(day_row("Tomorrow", tomorrow)) }
   rows.push(landing_row("Each basket there", landing => reais(-landing.drop)))
   columns("lrrr", rows)
 }
 
 // The rivals' palms are shown by the public estimate, and never by their real groves.
-fn standings(season: Season) -> Text {
+fn standings(board: Board, purses: [Int; 4], yours: Grove) -> Text {
   var rows: List<List<Text>> = [["Picker", "Purse", "Trust", "Stored", "Ripe palms"]]
   for seat in Seat.all {
-    known = season.board.reputation(seat)
+    known = board.reputation(seat)
     guess = known.estimated_ripe()
-    ripe = if seat is :you {
-      "{season.means(:you).ripe} (they guess {guess})"
-    } else {
-      "about {guess}"
-    }
+    ripe = if seat is :you { "{yours.ripe()} (they guess {guess})" } else { "about {guess}" }
 
-    rows.push([seat.title, reais(season.purse(seat)), "{known.trust}%", "{known.stored}", ripe])
+    rows.push([seat.title, reais(purses[Int(seat)]), "{known.trust}%", "{known.stored}", ripe])
   }
 
   columns("lrrr", rows)
 }
 
-fn ripening(season: Season) -> Text? {
+fn ripening(yours: Grove, morning: Int, mornings_after: Int) -> Text? {
   var batches = List<Text>()
-  for nights in 1..=min(longest_wait, season.board.mornings_after) {
-    count = season.picker(:you).grove.ripening_in(nights)
-    if count > 0 {
-      batches.push("{count} on morning {season.mornings_played + 1 + nights}")
-    }
+  for nights in 1..=min(longest_wait, mornings_after) {
+    count = yours.ripening_in(nights)
+    if count > 0 { batches.push("{count} on morning {morning + nights}") }
   }
 
   if batches.is_empty() { none } else { "Your bare palms ripen: {batches.join(", ")}." }
 }
 
 pub fn dawn(season: Season) -> Text {
+  morning = season.mornings_played + 1
+  yours = season.picker(:you).grove
   var parts: List<Text> = [
-    "\n=== Morning {season.mornings_played + 1} of {season.mornings} ===",
-    openings(season),
-    standings(season),
+    "\n=== Morning {morning} of {season.mornings} ===",
+    openings(season.board),
+    standings(season.board, season.purses, yours),
   ]
 
-  if ripening(season) is some(line) { parts.push(line) }
+  if ripening(yours, morning, season.board.mornings_after) is some(line) { parts.push(line) }
   if season.board.tomorrow is none {
     parts.push("This is the last boat. Fruit held back now earns nothing.")
   }
 
   parts.join("\n\n") + "\n"
+}
+
+// Dawn gives away nothing of the rivals' groves, whims or luck: two seasons that agree on what's
+// public, and on what's yours, show the same screen.
+pub proof fn dawn_keeps_secrets(one: Season, other: Season) {
+  require one.board == other.board, one.purses == other.purses
+  require one.mornings == other.mornings, one.mornings_played == other.mornings_played
+  require one.picker(:you) == other.picker(:you)
+
+  claim dawn(one) == dawn(other)
 }
 
 pub fn speech(rival: Rival, word: Word) -> Text {

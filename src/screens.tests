@@ -1,4 +1,6 @@
+import random
 import ./report { Move }
+import ./reputation { Reputation }
 
 test "the report shows prices, earnings and who kept their word" {
   means = Means { weather: :hot, ripe: 12, stored: 1 }
@@ -79,4 +81,28 @@ test "a rival who won't climb still names a landing" {
   (rival, landing) = (each(Rival.all), each(Landing.all))
   expect speech(rival, Word { climbs: 0, landing })
     == "{rival.seat.title}: \"No climbing for me. Whatever I have goes to {landing.title}.\""
+}
+
+test "the standings show each picker's own purse and reputation, and only your real palms" {
+  var rng = random.new(1), yours = Grove.new()
+  _ = yours.strip(5, edit rng)
+  board = Board {
+    today: Day { weather: :fair, openings: [80, 90, 70] },
+    tomorrow: none,
+    mornings_after: 0,
+    reputations: [
+      Reputation { trust: 35, stored: 1, recent_climbs: [1, 0, 0, 0] },
+      Reputation { trust: 100, stored: 2, recent_climbs: [2, 0, 0, 0] },
+      Reputation { trust: 8, stored: 0, recent_climbs: [0, 0, 6, 0] },
+      Reputation { trust: 80, stored: 7, recent_climbs: [6, 6, 0, 0] },
+    ],
+  }
+
+  expect standings(board, [-15, 1200, 0, 310], yours).lines() == [
+    "  Picker       Purse  Trust  Stored  Ripe palms",
+    "  You          -R$15    35%       1  7 (they guess 11)",
+    "  Dona Zefa  R$1,200   100%       2  about 10",
+    "  Tião           R$0     8%       0  about 8",
+    "  Jaci         R$310    80%       7  about 0",
+  ]
 }
