@@ -1,5 +1,7 @@
 // These tests run the real main on a simulated machine.
-import server/scenarios { CommandResult, run_command }
+import server/scenarios { CommandResult, HostProcess, becomes_true, run_command, start_command }
+import ./market { Landing }
+import ./referee { Referee, Trip }
 
 fn with_game(scene: fn()) { scenarios.run(main, autostart: false, scene) }
 
@@ -73,4 +75,58 @@ test "\"same\" keeps your word at every landing" with scenarios {
     expect output == transcript("2 {landing}\n2 {landing} hold 1\n")
     expect output.contains("You        2 {landing}  2 {landing}  kept")
   })
+}
+
+// Types a line, and returns what the game prints in reply, up to `ending`.
+fn reply(game: HostProcess, line: Str, ending: Str) -> Text {
+  seen = game.stdout().size
+  game.type_text("{line}\n")
+  expect becomes_true(1s, () => game.stdout()[seen..].contains(ending))
+  game.stdout()[seen..]
+}
+
+type Hold = Int where 0 <= it <= 24
+
+// A morning's play, which is cut down to what the screen says that you can do.
+data Turn { word: Word, deed: Word?, hold: Hold }
+
+fn trip_of(word: Word) -> Trip { Trip { climbs: word.climbs, landing: Int(word.landing) } }
+
+// Plays a season as a person would, one line at a time, while the referee checks every screen.
+fn play_refereed(seed: Int, turns: [Turn]) {
+  game = start_command("--seed {seed} --mornings {turns.size}")
+  expect becomes_true(1s, () => game.stdout().contains("What do you announce?"))
+  var referee = Referee(turns.size), screen = game.stdout()
+  for at, turn in turns {
+    referee.check_dawn(screen)
+    word = trip_of(turn.word)
+    referee.check_words(screen + reply(game, word.text(), "What do you really do?"), word)
+
+    var deed = trip_of(turn.deed else turn.word)
+    deed.climbs = min(deed.climbs, referee.most_climbs())
+    hold = turn.hold % (2 * deed.climbs + referee.your_store() + 1)
+    line = "{if deed == word { "same" } else { deed.text() }} hold {hold}"
+    ending = if at + 1 < turns.size { "What do you announce?" } else { "The season is over" }
+    (report, some(next)) = reply(game, line, ending).cut_text("\n===") else panic("no heading")
+    referee.check_report(report, screen, deed, hold)
+    screen = "==={next}"
+  }
+
+  referee.check_ending(screen)
+  expect game.wait_for_exit(1s) == 0
+}
+
+test "a referee who reads only the screen agrees with a whole season" (seed: u8, turns: [Turn; 6])
+    with scenarios {
+  with_game(() => play_refereed(seed, turns))
+}
+
+test "the referee agrees with a long season of every kind of weather" with scenarios {
+  turns = List.filled_by(40, at => Turn {
+    word: Word { climbs: at % 7, landing: Landing.all[at % 3] },
+    deed: if at % 5 < 2 { Word { climbs: at % 4, landing: Landing.all[at / 2 % 3] } } else { none },
+    hold: at % 6,
+  })
+
+  with_game(() => play_refereed(1, turns))
 }
