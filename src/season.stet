@@ -137,7 +137,12 @@ fn Season.open_morning(edit self, today: Day) {
 pub fn Season.commit(self, your_word: Word) -> Commitments {
   proved require @is_at_dawn()
 
+  // Each rival chooses an allowed order, from the public board and their own secrets alone.
   claim @allows(result)
+  claim result.board == Board { ..@board, words: result.board.words }
+  claim every rival: Rival {
+    result.orders[Int(rival)] == rival.commit(result.board, @secrets(rival))
+  }
 
   // Everyone has spoken, and nobody has changed a word that you had already heard.
   claim result.board.word(:you) == your_word

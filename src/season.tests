@@ -146,3 +146,54 @@ test "a word that you heard before speaking is the word that the report judges" 
     }
   }
 }
+
+test "each speaker hears those before, and the rivals commit after hearing all" (
+  seed: u8,
+  turns: [Turn; 4],
+) {
+  var season = Season(seed, turns.size)
+  for played, turn in turns {
+    var board = Board { ..season.board, words: [none; 4] }
+    expect board.mornings_after == 3 - played
+    for seat in season.speakers() {
+      word = Rival.at(seat).map(rival => rival.announce(board, season.secrets(rival)))
+      board = board.with_word(seat, word else turn.word)
+    }
+
+    sealed = season.commit(turn.word)
+    expect sealed.board == board
+    expect sealed.orders == Rival.all.map(rival => rival.commit(board, season.secrets(rival)))
+    _ = season.play(turn)
+  }
+}
+
+test "nobody's climbs change the weather or another's palms" (seed: u8, turns: [Turn; 4]) {
+  var one = Season(seed, 6), other = Season(seed, 6)
+  for turn in turns {
+    _ = one.play(turn)
+    _ = other.play(Turn { ..turn, climbs: 0 })
+    expect one.board.tomorrow == other.board.tomorrow
+  }
+
+  one = Season(seed, 2)
+  other = Season(seed, 2)
+  _ = one.play(modest)
+  _ = other.play(Turn { ..modest, climbs: 0 })
+  for rival in Rival.all { expect one.picker(rival.seat) == other.picker(rival.seat) }
+}
+
+test "your own palms don't tell you how soon a rival's will ripen" {
+  var season = Season(1, 1)
+  draws = Seat.all.map(seat => season.grove_luck[Int(seat)].below(1_000_000))
+  expect Set.of(draws).size == 4
+}
+
+test "whims are drawn anew each morning, evenly from 0 to 99" {
+  var season = Season(1, 200), quarters = [0; 4]
+  while not season.is_over() {
+    quarters[season.secrets(:tiao).whim / 25] += 1
+    _ = season.play(modest)
+  }
+
+  expect quarters.all(count => 30 <= count <= 70)
+}
