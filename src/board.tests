@@ -48,3 +48,10 @@ test "a forecast doesn't favor any seat" {
   board = Board { ..all_to_acara(), words: [none; 4] }
   expect board.forecast(each(Seat.all)) == board.forecast(:you)
 }
+
+test "a threat of more climbs than the rain allows isn't believed" {
+  var board = all_to_acara()
+  board.today.weather = :rain
+  board.words[Int(Seat.you)] = Word { climbs: 6, landing: :belem }
+  expect board.forecast(:zefa).at(:belem) == 4
+}

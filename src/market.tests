@@ -31,3 +31,15 @@ test "openings stay near the usual price, and a feast lifts one landing" (seed: 
     expect if day.feast == landing { 25 <= lift <= 65 } else { -20 <= lift <= 20 }
   }
 }
+
+test "one morning in five is rainy, one in five is hot, and one in four has a feast" {
+  var rng = random.new(1), days = List<Day>()
+  for _ in 0..12_000 { days.push(Day.draw(edit rng)) }
+  for weather in [Weather.rain, :hot] {
+    expect (days.count(day => day.weather == weather) - 2400).abs() < 150
+  }
+
+  for landing in Landing.all {
+    expect (days.count(day => day.feast == landing) - 1000).abs() < 100
+  }
+}

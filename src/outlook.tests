@@ -64,3 +64,9 @@ test "the best reply is allowed, and no allowed order is worth more" (
     }
   }
 }
+
+test "held fruit is worth nothing tomorrow if it spoils tonight" {
+  outlook = Outlook { ..midseason, means: Means { weather: :fair, ripe: 6, stored: 4 } }
+  order = Order { climbs: 0, landing: :belem, hold: 4 }
+  expect outlook.value(order) == 0
+}

@@ -66,3 +66,21 @@ test "whoever speaks first claims the best landing" {
   board = Board { today, tomorrow: even_day, mornings_after: 9 }
   expect rival.announce(board, sober).landing == :combu
 }
+
+test "Tião alone bluffs, on as many whims in a hundred as he is trusted" {
+  (rival, trust) = (each(Rival.all), each(0, 35, 70, 100))
+  var board = board_with(rival, none, to(:combu, 3))
+  board.reputations[Int(rival.seat)].trust = trust
+  whims = List.filled_by(100, whim => Secrets { ..sober, whim })
+  bluffs = whims.count(secrets => rival.is_bluffing(board, secrets))
+  expect bluffs == if rival is :tiao { trust } else { 0 }
+}
+
+test "Jaci's price is a gain of more than R$25, or of anything after your lie alone" {
+  liar = each(Seat.all)
+  var board = board_with(:jaci, none, to(:combu, 3))
+  board.reputations[Int(liar)].broke_last_word = true
+  price = if liar is :you { 0 } else { 25 }
+  expect not Rival.jaci.would_break_word(board, price)
+  expect Rival.jaci.would_break_word(board, price + 1)
+}
