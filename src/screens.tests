@@ -106,3 +106,29 @@ test "the standings show each picker's own purse and reputation, and only your r
     "  Jaci         R$310    80%       7  about 0",
   ]
 }
+
+test "each bare palm is listed on the morning that it ripens, if the season lasts that long" {
+  var rng = random.new(1), yours = Grove.new()
+  _ = yours.strip(12, edit rng)
+  yours.pass_night()
+  [two, three, four] = [2, 3, 4].map(nights => yours.waits.count(wait => wait == nights)) else {
+    panic("there are three waits")
+  }
+
+  start = "Your bare palms ripen: {two} on morning 4, {three} on morning 5"
+  expect ripening(yours, 2, 9) == "{start}, {four} on morning 6."
+  expect ripening(yours, 2, 3) == "{start}."
+  expect ripening(yours, 2, 1) is none
+}
+
+test "a feast is announced at its own landing" {
+  landing = each(Landing.all)
+  expect day_row("Today", Day { weather: :fair, openings: [80, 90, 70], feast: landing })
+    == ["Today", "R$80", "R$90", "R$70", "fair; feast at {landing.title}!"]
+}
+
+test "a refusal names the most that would have been allowed" {
+  expect refusal(:over_climb_limit(2)) == "In this weather you can climb only 2 palms."
+  expect refusal(:too_few_ripe(1)) == "You have 1 ripe palm."
+  expect refusal(:too_few_baskets(5)) == "You would have 5 baskets to hold."
+}
