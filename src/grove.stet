@@ -53,5 +53,7 @@ pub spec fn is_one_night_later(before: Grove, after: Grove, climbs: Int) -> Bool
     if wait > 0 { after.waits[at] == wait - 1 } else { after.waits[at] is 0 | 2..=4 }
   }
 
-  has_ripened and after.ripe() == before.ripe() - climbs + before.ripening_in(1)
+  has_ripened
+    and after.waits.count(wait => wait == 0)
+      == before.waits.count(wait => wait == 0) - climbs + before.waits.count(wait => wait == 1)
 }

@@ -84,13 +84,13 @@ pub fn Day.prices(self, landing: Landing, supply: Supply) -> Prices {
 
 pub fn Prices.pay_for(self, load: Load) -> Int { load.fresh * @fresh + load.day_old * @day_old }
 
-// Wherever extra baskets go, they raise no price, and they lower every fresh price above the floor.
+// Wherever extra baskets go, they raise no price, and they lower every fresh price above R$4.
 pub proof fn baskets_lower_prices(day: Day, landing: Landing, fewer: Supply, more: Supply) {
   require every other: Landing { fewer.at(other) <= more.at(other) }
 
   claim day.prices(landing, more).fresh <= day.prices(landing, fewer).fresh
   claim day.prices(landing, more).day_old <= day.prices(landing, fewer).day_old
-  claim if more != fewer and day.prices(landing, fewer).fresh > floor_price {
+  claim if more != fewer and day.prices(landing, fewer).fresh > 4 {
     day.prices(landing, more).fresh < day.prices(landing, fewer).fresh
   }
 }

@@ -72,7 +72,13 @@ pub fn Season.picker(self, seat: Seat) -> Picker { @pickers[Int(seat)] }
 
 pub fn Season.purse(self, seat: Seat) -> Int { @purses[Int(seat)] }
 
-pub fn Season.means(self, seat: Seat) -> Means { @picker(seat).means(@board.today.weather) }
+pub fn Season.means(self, seat: Seat) -> Means {
+  // Other claims are stated in terms of these means, so this one says what they are.
+  claim result.weather == @board.today.weather and result.stored == @pickers[Int(seat)].stored
+  claim result.ripe == @pickers[Int(seat)].grove.waits.count(wait => wait == 0)
+
+  @picker(seat).means(@board.today.weather)
+}
 
 fn Season.secrets(self, rival: Rival) -> Secrets {
   Secrets { means: @means(rival.seat), whim: @whims[Int(rival.seat)] }
