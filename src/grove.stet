@@ -20,6 +20,7 @@ pub fn Grove.ripe(self) -> Int { @waits.count(wait => wait == 0) }
 // Strips `climbs` ripe palms, and returns the baskets that they yield.
 pub fn Grove.strip(edit self, climbs: Size, edit rng: random.Rng) -> Int {
   require climbs <= @ripe()
+  proved require climbs <= @ripe()
 
   // Each basket comes from a palm that was ripe, and is now bare for at least three nights.
   claim result == baskets_per_palm * ((old self).ripe() - @ripe())

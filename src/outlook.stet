@@ -26,6 +26,8 @@ fn earnings_among(day: Day, others: Supply, order: Order, load: Load) -> Int {
 }
 
 pub fn Outlook.earnings(self, order: Order) -> Int {
+  proved require order.hold <= @means.baskets(order.climbs)
+
   earnings_among(@today, @others, order, @means.split(order).load)
 }
 
@@ -68,11 +70,16 @@ fn Outlook.worth_of_palms(self, climbs: Int) -> Int {
 
 // This morning's earnings, and what the order gains or gives up on later mornings.
 pub fn Outlook.value(self, order: Order) -> Int {
+  proved require order.hold <= @means.baskets(order.climbs)
+
   stored = @means.split(order).stored
   @earnings(order) + @worth_of_storing(stored) - @worth_of_palms(order.climbs)
 }
 
 fn Outlook.best_of(self, orders: [Order]) -> Order {
+  proved require orders.size > 0,
+    every order in orders { order.hold <= @means.baskets(order.climbs) }
+
   claim orders.has(result)
 
   orders.max_by(order => @value(order)) else panic("holding nothing is always allowed")

@@ -43,6 +43,7 @@ pub fn Means.refusal(self, order: Order) -> Refusal? {
 // The freshest baskets are held first, since a day-old one can't survive another night.
 pub fn Means.split(self, order: Order) -> Split {
   require order.hold <= @baskets(order.climbs)
+  proved require order.hold <= @stored + 2 * order.climbs
 
   // Just the baskets that are held stay at home, and the fresh ones among them are the first.
   claim result.stored + result.spoiled == order.hold
