@@ -144,12 +144,7 @@ fn play(seed: Int, mornings: Mornings) {
   Console.print("BASKETS FOR THE MORNING BOAT (season {seed})\n")
   Console.print(help_text.trim_end())
   var season = Season(seed, mornings)
-  while not season.is_over() {
-    invariant season.is_over() or season.is_at_dawn()
-
-    play_morning(edit season)
-  }
-
+  while not season.is_over() { play_morning(edit season) }
   Console.print(screens.ending(season))
 }
 
