@@ -16,7 +16,9 @@ SPEC.md is a short brief, and these are the readings that the game takes.
 4. More baskets never raise a price, and each one lowers every fresh price that is above the floor.
 5. The rivals commit before they see my real choice.
 6. No basket can be stored for more than one night.
-7. The morning's report tells the truth about who kept their word.
+7. The morning's report tells the truth about who kept their word, going by the words that I heard.
+8. A rival never chooses an order that isn't allowed.
+9. No screen shows me a rival's real ripe palms, and the rivals never see mine.
 
 ## Other rules
 src/help.txt has the rules that the game prints. These are the rest.
@@ -30,6 +32,7 @@ src/help.txt has the rules that the game prints. These are the rest.
 - A hot day's losses fall on the night after it. They are rounded down, and so is the day-old price.
 - One morning in five is rainy, and one in five is hot. One in four has a feast, which adds R$45 to
   one landing's opening price. Tomorrow's forecast is always right.
+- Nobody's climbs change the weather, or how soon another picker's palms ripen.
 - Tião bluffs about as often as he is trusted. Jaci breaks her word to gain more than R$25, or to
   gain anything on the morning after you broke yours.
 - A purse can go below zero. Baskets still stored at the end are worth nothing. A tie is shared.

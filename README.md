@@ -23,24 +23,45 @@ Watch the forecast: fruit held for a feast or a rainy morning can pay, and so ca
 
 ## What's proved
 
-- Every basket picked is sold, stored or spoiled, and only that morning's fruit can be stored.
-- Baskets come only from ripe palms. A stripped palm has at least three nights to wait, and each
-  night takes just one off. That a morning passes just one night for each grove is only tested.
+The proofs begin with a command that has been parsed, and end with the values that are handed to a
+screen. They cover the mornings that finish, and don't show that the game can never crash.
+
+- Every basket picked is sold, stored or spoiled, and only that morning's fruit can be stored. Half
+  of the fresh baskets that are held spoil after a hot morning, and none after any other.
+- Baskets come only from ripe palms, and a stripped palm has three to five nights to wait. Each
+  morning passes just one night for every grove.
 - All sellers at a landing are paid the same price for equal freshness, and each purse changes by
   just those takings, less the cost of the climbs.
-- More baskets never raise a price, and they lower every fresh price that is above the floor.
-- The rivals commit before your real choice is asked for, and the morning is settled with the orders
-  that they committed to.
+- More baskets never raise a price, and they lower every fresh price that is above R$4. How far a
+  price falls is only tested.
+- The rivals commit before your real choice is asked for, from the public board and their own
+  secrets. The morning is settled with the orders that they committed to.
+- A rival always chooses an order that the weather, their ripe palms and their baskets allow. Yours
+  is refused exactly when it breaks one of those limits.
+- The morning is settled with the word and the order that you gave, and `same` is just what you
+  announced.
+- Everyone gives a word, and the report judges the very words that the rivals' speeches were made
+  from. That a speech spells its word correctly is only tested, for every word there is.
 - The report marks a word as broken exactly when the picker climbed a different number of palms, or
-  sold at a different landing.
+  sold at a different landing. Dona Zefa never breaks hers.
+- Trust, and the record from which ripe palms are estimated, follow from what each picker really
+  did. Turning that record into an estimate is only tested.
+- The dawn screen depends only on what's public and what's yours, so it can't show a rival's real
+  palms. The other screens have no such proof.
 
 ## What's only tested or checked
 
-- Every order, yours or a rival's, is checked against the weather, the ripe palms and the baskets
-  each time that it's carried out. That the rivals always choose an allowed order is only tested.
+- Reading commands and printing the tables are tested. A [referee](src/referee.tests), who shares no
+  code with the game, follows whole seasons from the screen. It works out again the speeches' order,
+  the standings, the prospects, the prices, the earnings and the final table.
 - The rivals' estimates, forecasts, best replies and habits are tested. A best reply is the best by
-  the rival's own rough measure of later mornings, so they can be beaten.
-- Reading commands and printing the tables are tested, as is a season of 1,000 mornings.
+  the rival's own rough measure of later mornings, so they can be beaten. No test guards how hard
+  they are to beat.
+- The odds of rain, heat and feasts are tested, as are that the forecast comes true and that nobody's
+  climbs change the weather or another's luck.
+- The built program is tested on a season of 1,000 mornings, on huge and garbled lines, and over a
+  pipe.
+- Overflow and indexes are checked at run time, and so is each order once more as it's carried out.
 
 ## The code
 
