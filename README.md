@@ -36,8 +36,8 @@ screen. They cover the mornings that finish, and don't show that the game can ne
   price falls is only tested.
 - The rivals commit before your real choice is asked for, from the public board and their own
   secrets. The morning is settled with the orders that they committed to.
-- A rival always chooses an order that the weather, their ripe palms and their baskets allow. Yours
-  is refused exactly when it breaks one of those limits.
+- A rival always chooses an order that the weather, their ripe palms and their baskets allow, and
+  yours is only carried out if it's allowed too. That your allowed order is accepted is only tested.
 - The morning is settled with the word and the order that you gave, and `same` is just what you
   announced.
 - Everyone gives a word, and the report judges the very words that the rivals' speeches were made
