@@ -130,3 +130,12 @@ test "the referee agrees with a long season of every kind of weather" with scena
 
   with_game(() => play_refereed(1, turns))
 }
+
+test "Dona Zefa doesn't promise to deliver baskets that she then lets spoil" with scenarios {
+  with_game(() => {
+    // On the second morning she has nine baskets in store, and sells only seven.
+    output = transcript("6 c\nsame\n6 b\nsame\n", "--seed 214")
+    expect output.words().list().join(" ").contains("Dona Zefa 0 Combu 0 Combu kept 0 7 0 2 ")
+    expect not output.contains("Whatever I have goes to Combu")
+  })
+}
