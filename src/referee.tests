@@ -65,6 +65,27 @@ fn trip_in(text: Str) -> Trip {
   Trip { climbs, landing: landings.find_where(landing => text.contains(landing)) else 0 }
 }
 
+// What a speech may say besides its number and its landing. None of these promises anything of how
+// many baskets will be delivered, since the report doesn't judge that.
+const harmless_phrases: List<Text> = [
+  "palms for",
+  "palm for",
+  "No climbing for me",
+  "as God is my witness",
+  "I'd stay clear if I were you",
+  "I'm thinking",
+]
+
+// Reads the whole of a speech, which must promise just a number of palms and a place to sell.
+pub fn word_in(speech: Str) -> Trip {
+  (_, some(saying)) = speech.cut(':') else panic("no speaker in: {speech}")
+  word = trip_in(saying)
+  var rest = saying.replace(landings[word.landing], "").replace("{word.climbs}", "")
+  for phrase in harmless_phrases { rest = rest.replace(phrase, "") }
+  expect not rest.bytes.any(byte => byte.is_letter() or byte.is_digit())
+  word
+}
+
 pub fn Referee.most_climbs(self) -> Int { min(@your_ripe, @climb_limit()) }
 
 pub fn Referee.your_store(self) -> Int { @accounts[0].stored }
@@ -114,7 +135,7 @@ pub fn Referee.check_words(edit self, screen: Str, your_word: Trip) {
   for seat in 1..4 {
     speeches = screen.lines().filter(line => line.starts_with("{names[seat]}: "))
     expect speeches.size == 1
-    word = trip_in(speeches[0])
+    word = word_in(speeches[0])
     @words.push(word)
     promised[word.landing] += 2 * word.climbs + @accounts[seat].stored
   }

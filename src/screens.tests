@@ -1,4 +1,5 @@
 import random
+import ./referee { Trip }
 import ./report { Move }
 import ./reputation { Reputation }
 
@@ -81,6 +82,12 @@ test "a rival who won't climb still names a landing" {
   (rival, landing) = (each(Rival.all), each(Landing.all))
   expect speech(rival, Word { climbs: 0, landing })
     == "{rival.seat.title}: \"No climbing for me. Whatever I have goes to {landing.title}.\""
+}
+
+test "no speech promises more than the word that the report judges" {
+  (rival, climbs, landing) = (each(Rival.all), each(0..=6), each(Landing.all))
+  expect referee.word_in(speech(rival, Word { climbs, landing }))
+    == Trip { climbs, landing: Int(landing) }
 }
 
 test "the standings show each picker's own purse and reputation, and only your real palms" {
