@@ -71,6 +71,7 @@ const harmless_phrases: List<Text> = [
   "palms for",
   "palm for",
   "No climbing for me",
+  "If I sell, it will be at",
   "as God is my witness",
   "I'd stay clear if I were you",
   "I'm thinking",

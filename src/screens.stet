@@ -101,7 +101,7 @@ pub proof fn dawn_keeps_secrets(one: Season, other: Season) {
 
 pub fn speech(rival: Rival, word: Word) -> Text {
   if word.climbs == 0 {
-    return "{rival.seat.title}: \"No climbing for me. Whatever I have goes to {word.landing.title}.\""
+    return "{rival.seat.title}: \"No climbing for me. If I sell, it will be at {word.landing.title}.\""
   }
 
   plan = "{palms(word.climbs)} for {word.landing.title}"

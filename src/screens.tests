@@ -81,7 +81,7 @@ test "a rival says aloud just the palms and the landing of their word" {
 test "a rival who won't climb still names a landing" {
   (rival, landing) = (each(Rival.all), each(Landing.all))
   expect speech(rival, Word { climbs: 0, landing })
-    == "{rival.seat.title}: \"No climbing for me. Whatever I have goes to {landing.title}.\""
+    == "{rival.seat.title}: \"No climbing for me. If I sell, it will be at {landing.title}.\""
 }
 
 test "no speech promises more than the word that the report judges" {
