@@ -3,6 +3,16 @@ test "a landing can be shortened, and typed with or without its accent" {
   expect parse(line) == :plan(:order(Order { climbs: 3, landing: :belem }))
 }
 
+test "an accent can be typed as a character of its own" {
+  expect parse(each("3 bele\u{301}m", "3 BELE\u{301}")) == parse("3 belem")
+  expect parse("3 Acara\u{301}") == parse("3 acara")
+}
+
+test "any kind of space separates words" {
+  space = each("\u{a0}", "\u{202f}", "\u{3000}")
+  expect parse("3 b hold 1 ".replace(" ", space)) == parse("3 b hold 1")
+}
+
 test "every order can be typed" (order: Order) {
   expect parse("{order.climbs} {order.landing.title} hold {order.hold}") == :plan(:order(order))
 }
