@@ -18,7 +18,7 @@ pub table Mistake | message: Str {
 // Accepts the start of a landing's name, with or without its accent.
 fn parse_landing(word: Str) -> Landing {
   Landing.all.first_where(landing => {
-    landing.name.starts_with(word) or unicode.lower(landing.title).starts_with(word)
+    landing.name.starts_with(word) or unicode.name_key(landing.title).starts_with(word)
   }) else fail Mistake.bad_landing
 }
 
@@ -30,8 +30,8 @@ fn parse_hold(words: [Str]) -> Size {
 }
 
 pub fn parse(line: Str) -> Command {
-  lowered = unicode.lower(line)
-  words = lowered.words().list()
+  normalized = unicode.name_key(line)
+  words = unicode.words(normalized)
   match words {
     ["help"] | ["?"] => :help
     ["quit"] | ["q"] => :quit
