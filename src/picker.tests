@@ -29,6 +29,10 @@ test "an order is limited by the weather, the ripe palms and the baskets" {
   expect means.refusal(to_belem(1, hold: 5)) is none
 }
 
+test "a bare grove isn't told that it can climb two palms in the rain" {
+  expect Means { weather: :rain, ripe: 0, stored: 0 }.refusal(to_belem(3)) == :too_few_ripe(0)
+}
+
 test "each climb is paid for, even if nothing is sold" {
   prices = Prices { fresh: 40, day_old: 30 }
   expect earnings(2, Load { landing: :combu, fresh: 4, day_old: 1 }, prices) == 160
