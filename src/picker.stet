@@ -34,6 +34,18 @@ pub spec fn Means.allows(self, order: Order) -> Bool {
 pub fn Means.refusal(self, order: Order) -> Refusal? {
   claim (result is none) == @allows(order)
 
+  // The reason is true, and the number that it names would have been allowed.
+  claim match result {
+    some(:over_climb_limit(most)) =>
+      @weather is :rain and most == 2 and most < order.climbs and most <= @ripe
+    some(:too_few_ripe(most)) =>
+      most == @ripe and most < order.climbs and @allows(Order { ..order, climbs: most, hold: 0 })
+    some(:too_few_baskets(most)) => most == @stored + 2 * order.climbs
+      and most < order.hold
+      and @allows(Order { ..order, hold: most })
+    none => true
+  }
+
   if order.climbs > @weather.climb_limit { return :over_climb_limit(@weather.climb_limit) }
   if order.climbs > @ripe { return :too_few_ripe(@ripe) }
   if order.hold > @baskets(order.climbs) { return :too_few_baskets(@baskets(order.climbs)) }
