@@ -46,8 +46,11 @@ pub fn Means.refusal(self, order: Order) -> Refusal? {
     none => true
   }
 
-  if order.climbs > @weather.climb_limit { return :over_climb_limit(@weather.climb_limit) }
-  if order.climbs > @ripe { return :too_few_ripe(@ripe) }
+  if order.climbs > @most_climbs() {
+    limit = @weather.climb_limit
+    return if @ripe < limit { :too_few_ripe(@ripe) } else { :over_climb_limit(limit) }
+  }
+
   if order.hold > @baskets(order.climbs) { return :too_few_baskets(@baskets(order.climbs)) }
   none
 }

@@ -23,7 +23,8 @@ test "a hot night spoils half of what is held, rounded down" {
 
 test "an order is limited by the weather, the ripe palms and the baskets" {
   means = Means { weather: :rain, ripe: 1, stored: 3 }
-  expect means.refusal(to_belem(3)) == :over_climb_limit(2)
+  expect Means { ..means, ripe: each(2, 12) }.refusal(to_belem(3)) == :over_climb_limit(2)
+  expect means.refusal(to_belem(3)) == :too_few_ripe(1)
   expect means.refusal(to_belem(2)) == :too_few_ripe(1)
   expect means.refusal(to_belem(1, hold: 6)) == :too_few_baskets(5)
   expect means.refusal(to_belem(1, hold: 5)) is none
