@@ -139,3 +139,11 @@ test "Dona Zefa doesn't promise to deliver baskets that she then lets spoil" wit
     expect not output.contains("Whatever I have goes to Combu")
   })
 }
+
+test "the rules don't promise that Jaci will repay your honesty" with scenarios {
+  with_game(() => {
+    output = transcript("3 b\nsame\n", "--seed 27 --mornings 1")
+    expect output.contains("Jaci       4 Belém  3 Acará  BROKEN")
+    expect not output.contains("Jaci treats you as you treat her")
+  })
+}
