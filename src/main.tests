@@ -1,6 +1,7 @@
 // These tests run the real main on a simulated machine.
 import server/scenarios { CommandResult, HostProcess, becomes_true, run_command, start_command }
-import ./market { Landing }
+import ./grove
+import ./market { Landing, Weather }
 import ./referee { Referee, Trip }
 
 fn with_game(scene: fn()) { scenarios.run(main, autostart: false, scene) }
@@ -146,4 +147,29 @@ test "the rules don't promise that Jaci will repay your honesty" with scenarios 
     expect output.contains("Jaci       4 Belém  3 Acará  BROKEN")
     expect not output.contains("Jaci treats you as you treat her")
   })
+}
+
+fn rules_say(phrase: Str) -> Bool { help_text.words().list().join(" ").contains(phrase) }
+
+test "the rules warn of just those rivals who lie to an honest player" with scenarios {
+  with_game(() => {
+    lines = transcript("1 b\nsame\n".repeat(100), "--seed 1 --mornings 100").lines()
+    for rival in Rival.all {
+      name = rival.seat.title
+      has_lied = lines.any(line => line.starts_with("  {name}") and line.contains("BROKEN"))
+      expect has_lied == (rules_say("{name} lies") or rules_say("told a lie. {name} has."))
+    }
+  })
+}
+
+test "the rules give the numbers that the game is played by" {
+  drops = Landing.all.map(landing => landing.drop).sorted()
+  expect rules_say("You have {grove.palm_count} palms")
+  expect rules_say("can climb {each(Weather.fair, Weather.hot).climb_limit} a morning")
+  expect rules_say("or {Weather.rain.climb_limit} in the rain")
+  expect rules_say("costs R${picker.climb_cost} and fills {grove.baskets_per_palm} baskets")
+  expect rules_say("needs {grove.shortest_wait} to {grove.longest_wait} nights")
+  expect rules_say("at its landing by R${drops[0]} to R${drops[2]},")
+  expect rules_say("other two by R${market.drop_elsewhere}, down to R${market.floor_price}.")
+  expect rules_say("at {market.day_old_percent}% of the fresh price")
 }
