@@ -16,4 +16,5 @@ they'll supply. Anyone may lie. The rivals then commit, and you choose for real.
   them spoil on a hot night, and none survives a second night.
 - Rivals steer clear of a crowded landing, as far as they believe you. Breaking
   your word halves their trust. Holding baskets back doesn't break it.
-- Dona Zefa has never told a lie. Tião has. Jaci treats you as you treat her.
+- Dona Zefa has never told a lie. Tião lies often. Jaci lies when it pays well,
+  and more readily if you broke your word the morning before.

@@ -157,7 +157,7 @@ test "the rules warn of just those rivals who lie to an honest player" with scen
     for rival in Rival.all {
       name = rival.seat.title
       has_lied = lines.any(line => line.starts_with("  {name}") and line.contains("BROKEN"))
-      expect has_lied == (rules_say("{name} lies") or rules_say("told a lie. {name} has."))
+      expect has_lied == rules_say("{name} lies")
     }
   })
 }
