@@ -135,8 +135,8 @@ fn play_morning(edit season: Season) {
   sealed = season.commit(word)
   print_speeches(season.speakers_after_you(), sealed.board)
   Console.print("\nThe rivals have made their real choices, in secret.")
-  Console.print(screens.prospects(sealed.board, season.means(:you)))
-  order = ask_order(word, season.means(:you))
+  Console.print(screens.prospects(sealed.board, season.your_means()))
+  order = ask_order(word, season.your_means())
   Console.print(screens.market_report(season.settle(sealed, order)))
 }
 

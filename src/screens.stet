@@ -74,7 +74,7 @@ fn ripening(yours: Grove, morning: Int, mornings_after: Int) -> Text? {
 
 pub fn dawn(season: Season) -> Text {
   morning = season.mornings_played + 1
-  yours = season.picker(:you).grove
+  yours = season.your_grove()
   var parts: List<Text> = [
     "\n=== Morning {morning} of {season.mornings} ===",
     openings(season.board),
@@ -94,7 +94,7 @@ pub fn dawn(season: Season) -> Text {
 pub proof fn dawn_keeps_secrets(one: Season, other: Season) {
   require one.board == other.board, one.purses == other.purses
   require one.mornings == other.mornings, one.mornings_played == other.mornings_played
-  require one.picker(:you) == other.picker(:you)
+  require one.your_grove() == other.your_grove()
 
   claim dawn(one) == dawn(other)
 }
@@ -185,7 +185,7 @@ pub fn ending(season: Season) -> Text {
     ["Picker", "Purse", "Word kept", "Picked", "Sold", "Stored", "Spoiled"],
   ]
   for seat in Seat.all.sorted_by(seat => -season.purse(seat)) {
-    account = season.picker(seat)
+    account = season.account(seat)
     kept = "{season.board.reputation(seat).words_kept} of {season.mornings_played}"
     baskets = [account.picked, account.sold, account.stored, account.spoiled]
     rows.push([Text(seat.title), reais(season.purse(seat)), kept] + baskets.map(count => "{count}"))

@@ -1,7 +1,7 @@
 // The whole game. Each morning, the pickers speak in turn, the rivals commit, and you act.
 import random
 import ./board { Board, Seat }
-import ./grove { is_one_night_later }
+import ./grove { Grove, is_one_night_later }
 import ./market { Day, Landing }
 import ./picker { Means, Order, Picker }
 import ./report { Line, Move, Report }
@@ -15,8 +15,9 @@ pub type Season {
   pub readonly mornings_played: Size = 0,
   // It has the words of those who speak before you this morning.
   pub readonly board: Board,
-  pub readonly pickers: [Picker; 4],
   pub readonly purses: [Int; 4] = [0; 4],
+  // A rival's grove never leaves this module, so that no screen can show it.
+  pickers: [Picker; 4],
   whims: [Percent; 4] = [0; 4],
   // Each grove has luck of its own, so that nobody's climbs change the weather or another's palms.
   luck: random.Rng,
@@ -25,6 +26,9 @@ pub type Season {
 
 // The rivals' sealed orders for one morning. Other modules can read only what was said aloud.
 pub unique type Commitments { pub readonly board: Board, orders: List<Order> }
+
+// What has become of one picker's baskets, which anyone could add up from the reports.
+pub data Account { picked: Size, sold: Size, stored: Size, spoiled: Size }
 
 // How every morning begins: just those who speak before you have given their word, and each of
 // them has planned with this morning's means.
@@ -68,16 +72,34 @@ pub fn Season.new(seed: Int, mornings: Mornings) -> Season {
 
 pub fn Season.is_over(self) -> Bool { @mornings_played >= @mornings }
 
-pub fn Season.picker(self, seat: Seat) -> Picker { @pickers[Int(seat)] }
+fn Season.picker(self, seat: Seat) -> Picker { @pickers[Int(seat)] }
 
 pub fn Season.purse(self, seat: Seat) -> Int { @purses[Int(seat)] }
 
-pub fn Season.means(self, seat: Seat) -> Means {
+fn Season.means(self, seat: Seat) -> Means {
   // Other claims are stated in terms of these means, so this one says what they are.
   claim result.weather == @board.today.weather and result.stored == @pickers[Int(seat)].stored
   claim result.ripe == @pickers[Int(seat)].grove.waits.count(wait => wait == 0)
 
   @picker(seat).means(@board.today.weather)
+}
+
+pub fn Season.your_means(self) -> Means { @means(:you) }
+
+pub fn Season.your_grove(self) -> Grove { @picker(:you).grove }
+
+pub fn Season.account(self, seat: Seat) -> Account {
+  claim result.picked == result.sold + result.stored + result.spoiled
+
+  Picker { picked, sold, stored, spoiled, .. } = @picker(seat)
+  Account { picked, sold, stored, spoiled }
+}
+
+// What other modules are given as yours depends on no rival's grove.
+pub proof fn your_view_is_yours(one: Season, other: Season) {
+  require one.board == other.board, one.pickers[Int(Seat.you)] == other.pickers[Int(Seat.you)]
+
+  claim one.your_means() == other.your_means() and one.your_grove() == other.your_grove()
 }
 
 fn Season.secrets(self, rival: Rival) -> Secrets {
