@@ -106,6 +106,14 @@ fn Season.secrets(self, rival: Rival) -> Secrets {
   Secrets { means: @means(rival.seat), whim: @whims[Int(rival.seat)] }
 }
 
+// What a rival knows in secret depends on nobody else's grove, so they never see yours.
+pub proof fn secrets_are_their_own(one: Season, other: Season, rival: Rival) {
+  require one.board == other.board, one.whims[Int(rival.seat)] == other.whims[Int(rival.seat)]
+  require one.pickers[Int(rival.seat)] == other.pickers[Int(rival.seat)]
+
+  claim one.secrets(rival) == other.secrets(rival)
+}
+
 // You speak last on the first morning, and everyone moves up one place each morning after that.
 fn Season.speakers(self) -> List<Seat> {
   List.filled_by(Seat.all.size, turn => Seat.all[(@mornings_played + 1 + turn) % Seat.all.size])
@@ -139,6 +147,11 @@ fn Season.hear(self, speakers: [Rival], take board: Board) -> Board {
   claim every rival: Rival {
     word = result.word(rival.seat)
     if speakers.has(rival) { word is not none } else { word == (old board).word(rival.seat) }
+  }
+
+  // Each rival speaks from the public board and their own secrets.
+  claim before Rival.announce(rival, heard, secrets) {
+    heard == Board { ..old board, words: heard.words } and secrets == @secrets(rival)
   }
 
   for rival in speakers {

@@ -197,3 +197,22 @@ test "whims are drawn anew each morning, evenly from 0 to 99" {
 
   expect quarters.all(count => 30 <= count <= 70)
 }
+
+test "the rivals play a whole season the same, whatever your real palms" (
+  seed: u8,
+  turns: [Turn; 5],
+) {
+  var one = Season(seed, turns.size), other = Season(seed, turns.size), rng = random.new(seed)
+  for turn in turns {
+    // Your palms are stripped behind the rivals' backs, so that no report tells of it.
+    edit yours = other.pickers[Int(Seat.you)]
+    yours = Picker.new()
+    for climbs in [6, Int(turn.climbs)] {
+      _ = yours.work(Order { climbs, landing: :belem }, :fair, edit rng)
+    }
+
+    rest = Turn { ..turn, climbs: 0 }
+    expect one.play(rest).lines == other.play(rest).lines
+    expect one.board == other.board
+  }
+}
