@@ -25,6 +25,13 @@ type Quit {}
 
 // Asks until the player types a plan, and deals with help, quitting and mistakes on the way.
 fn ask(question: Str) -> Plan {
+  // The first plan that you type is the answer, just as it was parsed.
+  claim if succeeds {
+    last commands.parse returned :plan(typed) and typed == result
+  }
+
+  claim before io.read_stdin_line(_) { commands.parse never returned :plan(_) }
+
   loop {
     Console.print(question)
     line = io.read_stdin_line(system.no_limit) else fail Quit {}
@@ -72,6 +79,13 @@ spec fn is_meant(plan: Plan, word: Word, order: Order) -> Bool {
 }
 
 fn ask_order(word: Word, means: Means) -> Order {
+  // You're only asked again if what you typed isn't allowed.
+  claim before ask(_) {
+    every ask(_) returned plan {
+      every meant: Order { not (is_meant(plan, word, meant) and means.allows(meant)) }
+    }
+  }
+
   claim if succeeds { means.allows(result) }
   claim if succeeds { last ask returned plan and is_meant(plan, word, result) }
 
