@@ -72,6 +72,11 @@ fn Outlook.worth_of_palms(self, climbs: Int) -> Int {
 pub fn Outlook.value(self, order: Order) -> Int {
   proved require order.hold <= @means.baskets(order.climbs)
 
+  // Nothing that's left after the last boat is worth anything.
+  claim if @tomorrow is none and @mornings_after == 0 and @means.allows(order) {
+    result == @earnings(order)
+  }
+
   stored = @means.split(order).stored
   @earnings(order) + @worth_of_storing(stored) - @worth_of_palms(order.climbs)
 }
@@ -81,6 +86,7 @@ fn Outlook.best_of(self, orders: [Order]) -> Order {
     every order in orders { order.hold <= @means.baskets(order.climbs) }
 
   claim orders.has(result)
+  claim every order in orders { @value(order) <= @value(result) }
 
   orders.max_by(order => @value(order)) else panic("holding nothing is always allowed")
 }
@@ -89,6 +95,9 @@ fn Outlook.best_of(self, orders: [Order]) -> Order {
 pub fn Outlook.best_hold(self, climbs: Climbs, landing: Landing) -> Order {
   claim result.climbs == climbs and result.landing == landing
   claim result.hold <= @means.baskets(climbs)
+  claim every hold in 0..=@means.baskets(climbs) {
+    @value(Order { climbs, landing, hold }) <= @value(result)
+  }
 
   @best_of(List.filled_by(@means.baskets(climbs) + 1, hold => Order { climbs, landing, hold }))
 }
@@ -96,12 +105,18 @@ pub fn Outlook.best_hold(self, climbs: Climbs, landing: Landing) -> Order {
 // The best order that goes to this landing.
 pub fn Outlook.best_at(self, landing: Landing) -> Order {
   claim @means.allows(result) and result.landing == landing
+  claim every order: Order {
+    if @means.allows(order) and order.landing == landing { @value(order) <= @value(result) }
+  }
 
   @best_of(List.filled_by(@means.most_climbs() + 1, climbs => @best_hold(climbs, landing)))
 }
 
 pub fn Outlook.best_reply(self) -> Order {
   claim @means.allows(result)
+  claim every order: Order {
+    if @means.allows(order) { @value(order) <= @value(result) }
+  }
 
   @best_of(Landing.all.map(landing => @best_at(landing)))
 }

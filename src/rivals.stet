@@ -73,6 +73,15 @@ pub fn Rival.commit(self, board: Board, secrets: Secrets) -> Order {
 
   claim secrets.means.allows(result)
 
+  // A rival passes up a better order only to keep their word, and then still holds what's best.
+  claim every other: Order {
+    view = board.outlook(secrets.means, board.forecast(@seat))
+    if secrets.means.allows(other) and view.value(other) > view.value(result) {
+      board.word(@seat) == Word { climbs: result.climbs, landing: result.landing }
+        and (other.climbs != result.climbs or other.landing != result.landing)
+    }
+  }
+
   // Dona Zefa never tells a lie.
   claim if self is :zefa {
     board.word(:zefa) == Word { climbs: result.climbs, landing: result.landing }
