@@ -76,6 +76,9 @@ pub fn Day.prices(self, landing: Landing, supply: Supply) -> Prices {
   // Nobody pays to give fruit away, and fruit never gains by being old.
   claim 0 < result.day_old < result.fresh
 
+  // Day-old fruit fetches three quarters of the fresh price, rounded down.
+  claim 0 <= 3 * result.fresh - 4 * result.day_old < 4
+
   here = supply.at(landing)
   elsewhere = supply.at(:acara) + supply.at(:belem) + supply.at(:combu) - here
   fresh = max(@opening(landing) - landing.drop * here - drop_elsewhere * elsewhere, floor_price)
@@ -92,5 +95,18 @@ pub proof fn baskets_lower_prices(day: Day, landing: Landing, fewer: Supply, mor
   claim day.prices(landing, more).day_old <= day.prices(landing, fewer).day_old
   claim if more != fewer and day.prices(landing, fewer).fresh > 4 {
     day.prices(landing, more).fresh < day.prices(landing, fewer).fresh
+  }
+}
+
+// Down to the floor, one more basket takes R$3 to R$5 off its own landing, and R$1 off the others.
+pub proof fn one_more_basket(day: Day, at: Landing, landing: Landing, fewer: Supply, more: Supply) {
+  require every other: Landing {
+    more.at(other) == fewer.at(other) + if other == at { 1 } else { 0 }
+  }
+
+  claim {
+    was = day.prices(landing, fewer).fresh
+    now = day.prices(landing, more).fresh
+    if landing == at { max(was - 5, 4) <= now <= max(was - 3, 4) } else { now == max(was - 1, 4) }
   }
 }

@@ -282,6 +282,9 @@ pub fn Season.settle(edit self, take sealed: Commitments, your_order: Order) -> 
   // Each purse and each reputation changes by just what the report shows.
   claim every seat: Seat { has_recorded(old self, self, result.lines[Int(seat)]) }
 
+  // The forecast comes true.
+  claim if (old @board.tomorrow) is some(forecast) { @board.today == forecast }
+
   claim @mornings_played == old @mornings_played + 1
   claim @is_over() or @is_at_dawn()
 
