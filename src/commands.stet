@@ -30,6 +30,8 @@ fn parse_hold(words: [Str]) -> Size {
 }
 
 pub fn parse(line: Str) -> Command {
+  claim never panics
+
   normalized = unicode.name_key(line)
   words = unicode.words(normalized)
   match words {
