@@ -27,6 +27,15 @@ test "a seed replays its season" with scenarios {
   })
 }
 
+test "each new season is different, and prints the seed that replays it" with scenarios {
+  with_game(() => {
+    output = transcript("2 b\n1 c\n", "--mornings 1")
+    expect output != transcript("2 b\n1 c\n", "--mornings 1")
+    seed = output.lines()[0].trim_prefix("BASKETS FOR THE MORNING BOAT (season ").trim_suffix(")")
+    expect output == transcript("2 b\n1 c\n", "--seed {seed} --mornings 1")
+  })
+}
+
 test "a mistake is explained, and doesn't change the morning" with scenarios {
   with_game(() => {
     clumsy = transcript("same\n2 b hold 1\n\nhelp\n2 b\n9 b\n1 x\nsame hold 5\nsame hold 1\n")

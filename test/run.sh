@@ -30,3 +30,9 @@ timeout 20 "$PROGRAM" --mornings 1 < answers | {
   done
 } > out
 expect_text out 'The season is over'
+
+# Input that can't be read is an error, and isn't taken for quitting.
+status=0
+"$PROGRAM" < . > out 2> errors || status=$?
+[ "$status" = 2 ] || { echo "expected exit code 2, but got $status"; exit 1; }
+expect_text errors 'standard input'
