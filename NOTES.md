@@ -5,9 +5,13 @@ SPEC.md is a short brief, and these are the readings that the game takes.
 - Does a basket lower the price at the other landings too? Here it does, by less, since the brief
   says that every extra climb lowers *everyone's* price. A price stops falling at a small floor.
 - What is a picker's "word"? Here it is a number of palms and a landing. It says nothing of how many
-  baskets will be held back.
+  baskets will be held back, so a picker can deliver less than expected and still keep their word.
+  The alternative is to announce baskets.
 - What stays secret after a morning? Here the climbs are revealed, but not how soon each palm
   ripens again, so the pickers can only estimate each other's ripe palms.
+- How hard should the rivals be to beat? Here a player who ignores what they say, and honestly takes
+  four palms to the highest opening price, wins about two seasons in five. If listening and bluffing
+  should be needed to win, the rivals have to contest a landing that you claim.
 
 ## Rules that must always hold
 1. Every basket that I pick is sold, stored or spoiled. None vanishes, and none is sold twice.
@@ -36,5 +40,6 @@ src/help.txt has the rules that the game prints. These are the rest.
 - Tião bluffs about as often as he is trusted. Jaci breaks her word to gain more than R$25, or to
   gain anything on the morning after you broke yours.
 - A purse can go below zero. Baskets still stored at the end are worth nothing. A tie is shared.
+- A command can have any case and any kind of space, and an accent can be typed either way.
 - A line that is refused is asked for again, and costs nothing. `quit`, or the end of the input,
   ends the game with exit code 0 and no winner.

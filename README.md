@@ -23,44 +23,54 @@ Watch the forecast: fruit held for a feast or a rainy morning can pay, and so ca
 
 ## What's proved
 
-The proofs begin with a command that has been parsed, and end with the values that are handed to a
-screen. They cover the mornings that finish, and don't show that the game can never crash.
+The proofs begin with a command that has been parsed, and end with the values that the screens
+are to show. They cover the mornings that finish. No typed line can crash the parser, but the rest
+of the game has no such proof.
 
 - Every basket picked is sold, stored or spoiled, and only that morning's fruit can be stored. Half
-  of the fresh baskets that are held spoil after a hot morning, and none after any other.
+  of the fresh baskets that are held spoil after a hot morning, rounded down, and none after any
+  other.
 - Baskets come only from ripe palms, and a stripped palm has three to five nights to wait. Each
   morning passes just one night for every grove.
 - All sellers at a landing are paid the same price for equal freshness, and each purse changes by
   just those takings, less the cost of the climbs.
-- More baskets never raise a price, and they lower every fresh price that is above R$4. How far a
-  price falls is only tested.
+- More baskets never raise a price. Each takes R$3 to R$5 off the fresh price at its landing, and
+  R$1 off the others, down to R$4. Day-old fruit fetches 75% of the fresh price, rounded down.
+- Tomorrow's forecast comes true.
 - The rivals commit before your real choice is asked for, from the public board and their own
-  secrets. The morning is settled with the orders that they committed to.
+  secrets, which don't include your grove. The morning is settled with the orders that they
+  committed to. That your grove has no say in their whims is only tested.
 - A rival always chooses an order that the weather, their ripe palms and their baskets allow, and
-  yours is only carried out if it's allowed too. That your allowed order is accepted is only tested.
+  yours is only carried out if it's allowed too. You're never asked again after an allowed order.
+  When the weather, your palms or your baskets rule one out, the refusal names the most they allow.
+- A rival's order is the best one by their own forecast and their own rough measure of later
+  mornings, unless they keep their word, and then they hold back the best number of baskets. The
+  forecast and the measure are only tested.
 - The morning is settled with the word and the order that you gave, and `same` is just what you
   announced.
 - Everyone gives a word, and the report judges the very words that the rivals' speeches were made
-  from. That a speech spells its word correctly is only tested, for every word there is.
+  from. That a speech spells its word correctly, and promises no more, is only tested, for every
+  word there is.
 - The report marks a word as broken exactly when the picker climbed a different number of palms, or
   sold at a different landing. Dona Zefa never breaks hers.
 - Trust, and the record from which ripe palms are estimated, follow from what each picker really
   did. Turning that record into an estimate is only tested.
 - The dawn screen depends only on what's public and what's yours, so it can't show a rival's real
-  palms. The other screens have no such proof.
+  palms. The other screens have no such proof, but the rivals' groves are private to `season`, so a
+  screen that reads one doesn't compile.
 
 ## What's only tested or checked
 
 - Reading commands and printing the tables are tested. A [referee](src/referee.tests), who shares no
   code with the game, follows whole seasons from the screen. It works out again the speeches' order,
   the standings, the prospects, the prices, the earnings and the final table.
-- The rivals' estimates, forecasts, best replies and habits are tested. A best reply is the best by
-  the rival's own rough measure of later mornings, so they can be beaten. No test guards how hard
-  they are to beat.
-- The odds of rain, heat and feasts are tested, as are that the forecast comes true and that nobody's
-  climbs change the weather or another's luck.
-- The built program is tested on a season of 1,000 mornings, on huge and garbled lines, and over a
-  pipe.
+- The rivals' estimates, forecasts and habits are tested. So is their strength, roughly: of three
+  simple ways to play, the best has to win from 5 to 20 of 30 seasons.
+- The figures in the printed rules, and their warnings of who lies, are tested against the game.
+- The odds of rain, heat and feasts are tested, as is that nobody's climbs change the weather or
+  another's luck.
+- The built program is tested on a season of 1,000 mornings, on huge and garbled lines, on input
+  that can't be read, and over a pipe.
 - Overflow and indexes are checked at run time, and so is each order once more as it's carried out.
 
 ## The code
