@@ -217,6 +217,20 @@ test "the rivals play a whole season the same, whatever your real palms" (
   }
 }
 
+test "a morning opens with the same whims and words, however bare your grove" {
+  var one = Season(1, 3), other = Season(1, 3), rng = random.new(1)
+  bare = each(1..=12)
+  for climbs in [bare / 2, bare - bare / 2] {
+    _ = other.pickers[Int(Seat.you)].work(Order { climbs, landing: :belem }, :fair, edit rng)
+  }
+
+  expect other.your_means().ripe == 12 - bare
+  today = one.board.today
+  one.open_morning(today)
+  other.open_morning(today)
+  expect one.whims == other.whims and one.board == other.board
+}
+
 // Plays a season honestly, taking this many palms to the highest opening price each morning.
 fn wins_by_habit(seed: Int, habit: Climbs) -> Bool {
   var season = Season(seed, 12)
