@@ -1,17 +1,7 @@
 # Notes
 
 ## Open questions
-SPEC.md is a short brief, and these are the readings that the game takes.
-- Does a basket lower the price at the other landings too? Here it does, by less, since the brief
-  says that every extra climb lowers *everyone's* price. A price stops falling at a small floor.
-- What is a picker's "word"? Here it is a number of palms and a landing. It says nothing of how many
-  baskets will be held back, so a picker can deliver less than expected and still keep their word.
-  The alternative is to announce baskets.
-- What stays secret after a morning? Here the climbs are revealed, but not how soon each palm
-  ripens again, so the pickers can only estimate each other's ripe palms.
-- How hard should the rivals be to beat? Here a player who ignores what they say, and honestly takes
-  four palms to the highest opening price, wins about two seasons in five. If listening and bluffing
-  should be needed to win, the rivals have to contest a landing that you claim.
+None.
 
 ## Rules that must always hold
 1. Every basket that I pick is sold, stored or spoiled. None vanishes, and none is sold twice.
@@ -23,9 +13,17 @@ SPEC.md is a short brief, and these are the readings that the game takes.
 7. The morning's report tells the truth about who kept their word, going by the words that I heard.
 8. A rival never chooses an order that isn't allowed.
 9. No screen shows me a rival's real ripe palms, and the rivals never see mine.
+10. The rivals get no help: they pick and sell by the same rules as I do.
+11. Dona Zefa never breaks her word.
+12. Over many seasons, listening to the rivals wins me more often than ignoring them.
 
 ## Other rules
 src/help.txt has the rules that the game prints. These are the rest.
+- A basket lowers the price at the other landings too, by less than at its own.
+- A word is a number of palms and a landing. It says nothing of held fruit, so a picker can deliver
+  less than expected and still keep their word.
+- Climbs are revealed after each morning, but how soon each palm ripens stays secret.
+- A rival's forecast allows for the others replying to each other's replies.
 - The turn to speak goes round. You speak last on the first morning, and one place earlier on each
   morning after. A speaker hears those who spoke before, and the rivals commit after hearing all.
 - You may announce up to 6 palms whatever the weather or your grove allows, but the rivals believe
@@ -43,3 +41,18 @@ src/help.txt has the rules that the game prints. These are the rest.
 - A command can have any case and any kind of space, and an accent can be typed either way.
 - A line that is refused is asked for again, and costs nothing. `quit`, or the end of the input,
   ends the game with exit code 0 and no winner.
+
+### How hard the rivals are
+Two kinds of player measure this, each with a number N from 1 to 6. Every morning they announce N
+palms, or as many as the weather and their ripe palms allow, and then do just that.
+- The habit player names the landing with today's highest opening price.
+- The listener names the landing where their load would earn most this morning, if each rival who
+  has spoken brings two baskets for each palm announced, and their whole store, to the landing that
+  they named. Rivals yet to speak count for nothing.
+- Of equal landings, both take the first of Acará, Belém and Combu. A win is a final purse larger
+  than each of the other three. The best of a kind has the most wins, and the smallest N on a tie.
+- Over the twelve-morning seasons with seeds 0 to 399, no habit player wins more than 120. The best
+  listener wins from 100 to 200, and at least 30 more than the best habit player. Against that
+  listener, each rival wins at least 40.
+- Over seeds 1000 to 1399, the best listener still wins more than the best habit player.
+- The rivals don't look out for these two players, or for particular seeds.
