@@ -1,0 +1,54 @@
+import ./market { Day }
+
+const full_grove = Means { weather: :fair, ripe: 12, stored: 0 }
+const habit = Player { kind: :habit, palms: 4 }
+const listener = Player { kind: :listener, palms: 4 }
+
+fn silent_board(openings: [market.Opening; 3]) -> Board {
+  Board { today: Day { weather: :fair, openings }, tomorrow: none, mornings_after: 0 }
+}
+
+test "only the listener leaves a landing that a rival has named" {
+  board = silent_board([88, 90, 88]).with_word(:tiao, Word { climbs: 3, landing: :belem })
+  expect habit.word(board, full_grove) == Word { climbs: 4, landing: :belem }
+  expect listener.word(board, full_grove) == Word { climbs: 4, landing: :acara }
+}
+
+test "the listener counts a rival's store once that rival has spoken, whatever their trust" {
+  var board = silent_board([88, 90, 88])
+  board.reputations[Int(Seat.jaci)].stored = 6
+  board.reputations[Int(Seat.jaci)].trust = 0
+  expect listener.word(board, full_grove).landing == :belem
+  board = board.with_word(:jaci, Word { climbs: 0, landing: :belem })
+  expect listener.word(board, full_grove).landing == :acara
+}
+
+test "of equal landings, both players take the first" {
+  expect habit.word(silent_board([80, 90, 90]), full_grove).landing == :belem
+
+  // Eight baskets would fetch R$66 each at any of these.
+  expect listener.word(silent_board([98, 90, 106]), full_grove).landing == :acara
+}
+
+test "both players announce no more than the weather and their palms allow" {
+  (player, board) = (each(habit, listener), silent_board([88, 90, 88]))
+  expect player.word(board, Means { ..full_grove, weather: :rain }).climbs == 2
+  expect player.word(board, Means { ..full_grove, ripe: 3 }).climbs == 3
+}
+
+test "a win takes a purse that is larger than each of the others" {
+  expect winner([5, 4, 4, -1]) == :you
+  expect winner([-5, -4, -4, -1]) == :jaci
+  expect winner([5, 4, 5, 1]) is none
+}
+
+test "the best of a kind has the most wins, and the fewest palms on a tie" {
+  tallies = [
+    Tally { player: habit, wins: [9, 0, 0, 0] },
+    Tally { player: Player { ..listener, palms: 5 }, wins: [7, 1, 1, 0] },
+    Tally { player: listener, wins: [7, 2, 0, 0] },
+    Tally { player: Player { ..listener, palms: 3 }, wins: [1, 8, 0, 0] },
+  ]
+
+  expect best_of(:listener, tallies) == tallies[2]
+}
