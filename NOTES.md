@@ -23,7 +23,10 @@ src/help.txt has the rules that the game prints. These are the rest.
 - A word is a number of palms and a landing. It says nothing of held fruit, so a picker can deliver
   less than expected and still keep their word.
 - Climbs are revealed after each morning, but how soon each palm ripens stays secret.
-- A rival's forecast allows for the others replying to each other's replies.
+- A rival's forecast allows for the others replying to each other's replies, each for their own
+  purse.
+- A rival plays for the lead. To their own gain, they add a third of what their load would cost the
+  other sellers at its landing, whoever those are.
 - The turn to speak goes round. You speak last on the first morning, and one place earlier on each
   morning after. A speaker hears those who spoke before, and the rivals commit after hearing all.
 - You may announce up to 6 palms whatever the weather or your grove allows, but the rivals believe
@@ -36,7 +39,8 @@ src/help.txt has the rules that the game prints. These are the rest.
   one landing's opening price. Tomorrow's forecast is always right.
 - Nobody's climbs change the weather, or how soon another picker's palms ripen.
 - Tião bluffs about as often as he is trusted. Jaci breaks her word to gain more than R$25, or to
-  gain anything on the morning after you broke yours.
+  gain anything on the morning after you broke yours. Only her own gain counts for that, and not
+  what the others would lose.
 - A purse can go below zero. Baskets still stored at the end are worth nothing. A tie is shared.
 - A command can have any case and any kind of space, and an accent can be typed either way.
 - A line that is refused is asked for again, and costs nothing. `quit`, or the end of the input,

@@ -63,7 +63,7 @@ pub fn Board.outlook(self, means: Means, others: Supply) -> Outlook {
 }
 
 // A picker is expected to keep their word as far as they're trusted, and otherwise to do what suits
-// them best. Nobody believes in more climbs than the grove seems to allow.
+// their own purse best. Nobody believes in more climbs than the grove seems to allow.
 fn Board.guess(self, seat: Seat, others: Supply) -> Guess {
   means = @estimated_means(seat)
   var guess = Guess {}, doubt = 100

@@ -143,16 +143,16 @@ test "the referee agrees with a long season of every kind of weather" with scena
 
 test "Dona Zefa doesn't promise to deliver baskets that she then lets spoil" with scenarios {
   with_game(() => {
-    // On the second morning she has nine baskets in store, and sells only seven.
-    output = transcript("6 c\nsame\n6 b\nsame\n", "--seed 214")
-    expect output.words().list().join(" ").contains("Dona Zefa 0 Combu 0 Combu kept 0 7 0 2 ")
+    // On the second morning she has six baskets in store, and sells only five.
+    output = transcript("6 c\nsame\n6 b\nsame\n", "--seed 26645 --mornings 2")
+    expect output.words().list().join(" ").contains("Dona Zefa 0 Combu 0 Combu kept 0 5 0 1 ")
     expect not output.contains("Whatever I have goes to Combu")
   })
 }
 
 test "the rules don't promise that Jaci will repay your honesty" with scenarios {
   with_game(() => {
-    output = transcript("3 b\nsame\n", "--seed 27 --mornings 1")
+    output = transcript("3 b\nsame\n", "--seed 68 --mornings 1")
     expect output.contains("Jaci       4 Belém  3 Acará  BROKEN")
     expect not output.contains("Jaci treats you as you treat her")
   })

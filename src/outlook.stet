@@ -10,7 +10,13 @@ const steady_climbs = 3
 const rival_stores = 2
 
 // A palm left standing is worth this much more for each palm of the grove that is already bare.
-const scarcity_step = 4
+const scarcity_step = 5
+
+// A lead is over the average of this many other pickers, so it grows by a third of what they lose.
+const other_pickers = 3
+
+// What a picker plays for: their own purse alone, or a lead over the others.
+pub type Aim = purse | lead
 
 pub data Outlook {
   today: Day,
@@ -19,6 +25,7 @@ pub data Outlook {
   mornings_after: Int,
   means: Means,
   others: Supply,
+  aim: Aim = :purse,
 }
 
 fn earnings_among(day: Day, others: Supply, order: Order, load: Load) -> Int {
@@ -68,17 +75,29 @@ fn Outlook.worth_of_palms(self, climbs: Int) -> Int {
   worth
 }
 
-// This morning's earnings, and what the order gains or gives up on later mornings.
+// The lead that a load gains by cutting the price for the other sellers at its landing. A forecast
+// doesn't say how fresh their baskets are, so all count as fresh.
+fn Outlook.worth_of_crowding(self, load: Load) -> Int {
+  if @aim is :purse { return 0 }
+
+  without_load = @today.prices(load.landing, @others).fresh
+  with_load = @today.prices(load.landing, @others.plus(load)).fresh
+  @others.at(load.landing) * (without_load - with_load) / other_pickers
+}
+
+// What the order does for the picker's aim this morning, and gains or gives up on later ones.
 pub fn Outlook.value(self, order: Order) -> Int {
   proved require order.hold <= @means.baskets(order.climbs)
 
   // Nothing that's left after the last boat is worth anything.
   claim if @tomorrow is none and @mornings_after == 0 and @means.allows(order) {
-    result == @earnings(order)
+    crowding = if @aim is :lead { @worth_of_crowding(@means.split(order).load) } else { 0 }
+    result == @earnings(order) + crowding
   }
 
-  stored = @means.split(order).stored
-  @earnings(order) + @worth_of_storing(stored) - @worth_of_palms(order.climbs)
+  split = @means.split(order)
+  this_morning = @earnings(order) + @worth_of_crowding(split.load)
+  this_morning + @worth_of_storing(split.stored) - @worth_of_palms(order.climbs)
 }
 
 fn Outlook.best_of(self, orders: [Order]) -> Order {

@@ -40,6 +40,7 @@ test "the best reply is allowed, and no allowed order is worth more" (
   stored: Dozen,
   crowd: [Dozen; 3],
   mornings_after: Dozen,
+  aim: Aim,
 ) {
   var rng = random.new(seed)
   today = Day.draw(edit rng)
@@ -49,6 +50,7 @@ test "the best reply is allowed, and no allowed order is worth more" (
     mornings_after,
     means: Means { weather: today.weather, ripe, stored },
     others: Supply { baskets: [crowd[0], crowd[1], crowd[2]] },
+    aim,
   }
 
   best = outlook.best_reply()
@@ -69,4 +71,16 @@ test "held fruit is worth nothing tomorrow if it spoils tonight" {
   outlook = Outlook { ..midseason, means: Means { weather: :fair, ripe: 6, stored: 4 } }
   order = Order { climbs: 0, landing: :belem, hold: 4 }
   expect outlook.value(order) == 0
+}
+
+test "playing for the lead adds a third of what a load costs the others at its landing" {
+  // Six baskets take R$18 off Belém's price, and each of the others' six baskets there loses that.
+  order = Order { climbs: 4, landing: :belem, hold: 2 }
+  expect Outlook { ..midseason, aim: :lead }.value(order) == midseason.value(order) + 36
+}
+
+test "there's no lead to gain at an empty landing, or where the price is at its floor" {
+  order = Order { climbs: 3, landing: :belem }
+  outlook = Outlook { ..midseason, others: Supply { baskets: [6, each(0, 30), 6] } }
+  expect Outlook { ..outlook, aim: :lead }.value(order) == outlook.value(order)
 }

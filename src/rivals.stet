@@ -20,8 +20,10 @@ pub data Secrets { means: Means, whim: Percent }
 
 pub fn Rival.at(seat: Seat) -> Rival? { Rival.all.first_where(rival => rival.seat == seat) }
 
+// Only the fullest purse wins, so a rival plays for the lead. One who played for their purse alone
+// would hand the best landing to whoever claimed it, and there would be no need to listen.
 fn Rival.outlook(self, board: Board, secrets: Secrets) -> Outlook {
-  board.outlook(secrets.means, board.forecast(@seat))
+  Outlook { ..board.outlook(secrets.means, board.forecast(@seat)), aim: :lead }
 }
 
 // A bluff only works if it's believed, so Tião tries one more often when he's trusted.
@@ -75,7 +77,7 @@ pub fn Rival.commit(self, board: Board, secrets: Secrets) -> Order {
 
   // A rival passes up a better order only to keep their word, and then still holds what's best.
   claim every other: Order {
-    view = board.outlook(secrets.means, board.forecast(@seat))
+    view = Outlook { ..board.outlook(secrets.means, board.forecast(@seat)), aim: :lead }
     if secrets.means.allows(other) and view.value(other) > view.value(result) {
       board.word(@seat) == Word { climbs: result.climbs, landing: result.landing }
         and (other.climbs != result.climbs or other.landing != result.landing)
@@ -93,6 +95,9 @@ pub fn Rival.commit(self, board: Board, secrets: Secrets) -> Order {
 
   word = board.word(@seat) else panic("a rival speaks before committing")
   faithful = outlook.best_hold(word.climbs, word.landing)
-  gain = outlook.value(best) - outlook.value(faithful)
+
+  // A lie has to pay the liar. What it would cost the others is no reason to tell one.
+  own = Outlook { ..outlook, aim: :purse }
+  gain = own.value(best) - own.value(faithful)
   if @would_break_word(board, gain) { best } else { faithful }
 }

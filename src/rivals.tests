@@ -84,3 +84,21 @@ test "Jaci's price is a gain of more than R$25, or of anything after your lie al
   expect not Rival.jaci.would_break_word(board, price)
   expect Rival.jaci.would_break_word(board, price + 1)
 }
+
+test "a rival shares a rich landing that you claim, though an empty one would pay more" {
+  rival = each(Rival.all)
+  var board = board_with(rival, none, to(:belem, 4))
+  board.today.openings[Int(Landing.belem)] = 96
+  board.today.openings[Int(Landing.combu)] = 96
+  expect board.outlook(sober.means, board.forecast(rival.seat)).best_reply().landing == :combu
+  expect rival.announce(board, sober).landing == :belem
+}
+
+test "Jaci doesn't break her word just to cut your price" {
+  var board = board_with(:jaci, to(:combu, 3), to(:belem, 4))
+  board.today.openings[Int(Landing.belem)] = 96
+  board.today.openings[Int(Landing.combu)] = 96
+  board.reputations[Int(Seat.you)].broke_last_word = true
+  expect Rival.jaci.outlook(board, sober).best_reply().landing == :belem
+  expect Rival.jaci.commit(board, sober) == Order { climbs: 3, landing: :combu }
+}
