@@ -182,3 +182,37 @@ test "the rules give the numbers that the game is played by" {
   expect rules_say("other two by R${market.drop_elsewhere}, down to R${market.floor_price}.")
   expect rules_say("at {market.day_old_percent}% of the fresh price")
 }
+
+// The words and numbers of the first line that starts with `label` and comes after `heading`.
+fn row_after(output: Str, heading: Str, label: Str) -> List<Text> {
+  (_, some(rest)) = output.cut_text(heading) else panic("no heading: {heading}")
+  line = rest.lines().first_where(line => line.starts_with("  {label}  ")) else panic("no {label}")
+  line.trim_prefix("  {label}").words().map(word => Text(word))
+}
+
+test "a seed keeps its weather and its prices, whatever the rivals make of them" with scenarios {
+  with_game(() => {
+    output = transcript("3 b\nsame hold 2\n", "--seed 11 --mornings 1")
+    expect row_after(output, "Morning 1", "Today").join(" ")
+      == "R$131 R$73 R$80 hot: held fruit may spoil; feast at Acará!"
+
+    at_belem = row_after(output, "boat comes in", "Fresh price")[1]
+    price = at_belem.trim_prefix("R$").to_int() else panic("not a price: {at_belem}")
+    expect row_after(output, "boat comes in", "You").join(" ")
+      == "3 Belém 3 Belém kept 4 0 1 1 R${4 * price - 45}"
+  })
+}
+
+test "each rival says and does the same, whether or not you keep your word" with scenarios {
+  with_game(() => {
+    honest = transcript("3 b\nsame\n", "--seed 27 --mornings 1")
+    lying = transcript("3 b\n6 c\n", "--seed 27 --mornings 1")
+    for rival in Rival.all {
+      one = row_after(honest, "boat comes in", rival.seat.title)
+      other = row_after(lying, "boat comes in", rival.seat.title)
+
+      // Only the earnings, which come last, may differ.
+      expect one.size == 10 and one[..9] == other[..9]
+    }
+  })
+}
