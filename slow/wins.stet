@@ -1,25 +1,7 @@
-// Prints the seasons that each of the twelve simple players wins.
-import /src/balance { Kind, Player, Tally }
-import /src/board { Seat }
+// Prints the seasons that each of the twelve simple players wins, and checks the figures.
+import /src/balance { Kind, Player }
+import /test/figures
 
-const seasons = 400
-
-fn measure(first_seed: Int) -> List<Tally> {
-  Console.print("Seeds {first_seed} to {first_seed + seasons - 1}")
-  var tallies = List<Tally>()
-  for kind in Kind.all {
-    for palms in 1..=6 {
-      tally = Player { kind, palms }.tally(first_seed, seasons)
-      wins = Seat.all.map(seat => "{seat.title} {tally.wins_of(seat)}")
-      Console.print("  {kind.name} {palms}: {wins.join(", ")}")
-      tallies.push(tally)
-    }
-  }
-
-  tallies
-}
-
-fn main() {
-  _ = measure(0)
-  _ = measure(1000)
+fn main() -> u8 {
+  figures.check(Kind.all.flat_map(kind => List.filled_by(6, at => Player { kind, palms: at + 1 })))
 }
