@@ -78,6 +78,12 @@ fn Outlook.worth_of_palms(self, climbs: Int) -> Int {
 // The lead that a load gains by cutting the price for the other sellers at its landing. A forecast
 // doesn't say how fresh their baskets are, so all count as fresh.
 fn Outlook.worth_of_crowding(self, load: Load) -> Int {
+  // There's nothing to gain unless the load really meets another seller's baskets.
+  claim if @aim is :purse or load.size() == 0 or @others.at(load.landing) == 0 { result == 0 }
+
+  // The others can't lose more than they stood to take.
+  claim 0 <= 3 * result <= @others.at(load.landing) * @today.prices(load.landing, @others).fresh
+
   if @aim is :purse { return 0 }
 
   without_load = @today.prices(load.landing, @others).fresh

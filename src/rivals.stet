@@ -89,6 +89,13 @@ pub fn Rival.commit(self, board: Board, secrets: Secrets) -> Order {
     board.word(:zefa) == Word { climbs: result.climbs, landing: result.landing }
   }
 
+  // Jaci never lies out of spite: she expects a lie to pay her more than keeping her word would.
+  claim if self is :jaci and board.word(:jaci) is some(said) {
+    own = board.outlook(secrets.means, board.forecast(:jaci))
+    kept = Outlook { ..own, aim: :lead }.best_hold(said.climbs, said.landing)
+    result == kept or own.value(result) > own.value(kept)
+  }
+
   outlook = @outlook(board, secrets)
   best = outlook.best_reply()
   if @is_bluffing(board, secrets) { return best }
