@@ -102,3 +102,10 @@ test "Jaci doesn't break her word just to cut your price" {
   expect Rival.jaci.outlook(board, sober).best_reply().landing == :belem
   expect Rival.jaci.commit(board, sober) == Order { climbs: 3, landing: :combu }
 }
+
+test "your threat moves no rival who doesn't believe you" {
+  rival = each(Rival.all)
+  var board = board_with(rival, none, to(:belem, 6))
+  board.reputations[Int(Seat.you)].trust = 0
+  expect rival.announce(board, sober) == rival.announce(board.with_word(:you, to(:combu, 6)), sober)
+}
