@@ -3,7 +3,8 @@
 A market duel for the terminal. You and three computer pickers climb açaí palms for twelve mornings,
 and sell at one of three river landings. Everyone announces a plan, anyone may lie, and every basket
 lowers the price. The rivals estimate each other's ripe palms, weigh each word by the speaker's
-record, and work out their best replies. The fullest purse wins.
+record, and work out their best replies. The fullest purse wins, so they play for the lead, and will
+contest a rich landing.
 
 ## Playing
 
@@ -20,6 +21,25 @@ what you really do.
     help, quit
 
 Watch the forecast: fruit held for a feast or a rainy morning can pay, and so can rested palms.
+
+## How hard the rivals are
+
+It pays to listen. Two simple players honestly climb N palms each morning. The habit player goes to
+the highest opening price, and the listener goes where the load would earn most, given what the
+rivals have said so far. [NOTES.md](NOTES.md) defines them exactly. Of 400 seasons, they win:
+
+| Seeds | Player | N = 1 | 2 | 3 | 4 | 5 | 6 |
+|-|-|-:|-:|-:|-:|-:|-:|
+| 0 to 399 | habit | 0 | 0 | 81 | 106 | 77 | 36 |
+| 0 to 399 | listener | 0 | 0 | 155 | 169 | 112 | 72 |
+| 1000 to 1399 | habit | 0 | 0 | 70 | 91 | 58 | 38 |
+| 1000 to 1399 | listener | 0 | 0 | 141 | 162 | 105 | 67 |
+
+Against the best listener on seeds 0 to 399, Dona Zefa wins 60, Tião 76 and Jaci 95. To measure
+again, which takes about 20 seconds on four cores:
+
+    stet build slow/wins.stet -o tmp/wins
+    tmp/wins                          # exits with 1 if a figure in NOTES.md is missed
 
 ## What's proved
 
@@ -43,8 +63,9 @@ of the game has no such proof.
 - A rival always chooses an order that the weather, their ripe palms and their baskets allow, and
   yours is only carried out if it's allowed too. You're never asked again after an allowed order.
   When the weather, your palms or your baskets rule one out, the refusal names the most they allow.
-- A rival's order is the best one by their own forecast and their own rough measure of later
-  mornings, unless they keep their word, and then they hold back the best number of baskets. The
+- A rival's order is the best one by their own forecast and their own rough measure of their lead
+  and of later mornings, unless they keep their word, and then they hold back the best number of
+  baskets. Jaci lies only if, by that forecast and measure, it does more for her own purse. The
   forecast and the measure are only tested.
 - The morning is settled with the word and the order that you gave, and `same` is just what you
   announced.
@@ -64,8 +85,10 @@ of the game has no such proof.
 - Reading commands and printing the tables are tested. A [referee](src/referee.tests), who shares no
   code with the game, follows whole seasons from the screen. It works out again the speeches' order,
   the standings, the prospects, the prices, the earnings and the final table.
-- The rivals' estimates, forecasts and habits are tested. So is their strength, roughly: of three
-  simple ways to play, the best has to win from 5 to 20 of 30 seasons.
+- The rivals' estimates, forecasts and habits are tested, as is that a forecast follows replies to
+  replies.
+- That listening pays is measured, on the seeds above. `stet test --scripts` checks the figures for
+  the habit players with 4 and 5 palms and the listener with 4, and slow/wins.stet for all twelve.
 - The figures in the printed rules, and their warnings of who lies, are tested against the game.
 - The odds of rain, heat and feasts are tested, as is that nobody's climbs change the weather or
   another's luck.
@@ -77,4 +100,5 @@ of the game has no such proof.
 
 `main` talks with the player, through `commands` and `screens`. `season` runs each morning, on the
 rules in `market`, `grove`, `picker` and `report`. The `rivals` see the public `board`, with each
-picker's `reputation`, and weigh their orders in `outlook`.
+picker's `reputation`, and weigh their orders in `outlook`. `balance` plays the simple players'
+seasons, and is no part of the game.
