@@ -1,7 +1,12 @@
 # Notes
 
 ## Open questions
-None.
+- Should Dona Zefa make an offer on the first morning of seed 11, as the deals ticket supposed? For
+  now she doesn't. She expects me at Acará, but by her forecast another rival would take my place if
+  I named Belém or Combu, so she'd gain nothing.
+- When a rival weighs "my naming another" landing, is it enough that one of the two would earn them
+  over R$30 more? For now it is. If both had to, the taker below would get too few offers, and would
+  win less than the listener.
 
 ## Rules that must always hold
 1. Every basket that I pick is sold, stored or spoiled. None vanishes, and none is sold twice.
@@ -16,6 +21,10 @@ None.
 10. The rivals get no help: they pick and sell by the same rules as I do.
 11. Dona Zefa never breaks her word.
 12. Over many seasons, listening to the rivals wins me more often than ignoring them.
+13. Deals neither make nor lose money: what one picker pays, the other gets, once, and only if both
+    agreed.
+14. The report says BETRAYED exactly when the picker who took the fee delivered to that landing.
+15. Offers and answers are made without seeing my real palms or my real choice.
 
 ## Other rules
 src/help.txt has the rules that the game prints. These are the rest.
@@ -46,6 +55,26 @@ src/help.txt has the rules that the game prints. These are the rest.
 - A line that is refused is asked for again, and costs nothing. `quit`, or the end of the input,
   ends the game with exit code 0 and no winner.
 
+### Deals
+- You're always one of the two pickers in a deal, and the payer is the one who speaks first.
+- A rival offers R$30 if their forecast has you delivering to the landing that they announced, and
+  your naming one of the other two, with the same palms, would earn them over R$30 more. They judge
+  that as they finish speaking, by this morning's earnings from the order that they then have in
+  mind. Only the first such rival offers.
+- Any announcement without `deal` declines an offer, even one that pays another rival.
+- A rival answers your offer in their turn to speak. They accept just when the fee is more than
+  staying away costs them, by their own forecast and measure. That's nothing if they meant to go
+  elsewhere. Your announcement stands either way, and you can offer more than your purse holds.
+- A rival's name can be shortened like a landing's, and `dona` will do for `zefa`.
+- Tião and Jaci betray a deal only as they'd break any word, and Dona Zefa never does. Forecasts go
+  by words and trust alone.
+- A betrayal is a broken word, and halves trust just once. Breaking a word in another way betrays no
+  deal, and the payer promises nothing beyond their word.
+- Earned, and the table that `look` prints, leave fees out. The final table's Fees are those
+  received less those paid.
+- Refused: `deal` with no offer, or with the landing that you're to stay away from; `pay` with a bad
+  name or fee, or to a rival who has already spoken; both in one line; either at the second question.
+
 ### How hard the rivals are
 Two kinds of player measure this, each with a number N from 1 to 6. Every morning they announce N
 palms, or as many as the weather and their ripe palms allow, and then do just that.
@@ -60,3 +89,13 @@ palms, or as many as the weather and their ripe palms allow, and then do just th
   listener, each rival wins at least 40.
 - Over seeds 1000 to 1399, the best listener still wins more than the best habit player.
 - The rivals don't look out for these two players, or for particular seeds.
+
+### What deals are worth
+Three more players are like the listener with N = 4, but take every offer, and then name the better
+of the other two landings by the listener's rule. They never pay.
+- The taker always does as announced. The cheat, after each deal, takes the same palms to the
+  landing that they were paid to stay away from. The chancer does that only when the table at the
+  second question shows more for it than for their word.
+- Over the twelve-morning seasons with seeds 0 to 399, the listener, who declines every offer, wins
+  169. The taker gets from 600 to 2,000 offers, and wins more than the listener. The chancer wins
+  more than the taker, and at most 260. The cheat wins fewer than the taker.
