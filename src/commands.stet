@@ -6,7 +6,7 @@ import ./picker { Climbs, Order }
 // `same` stands for the climbs and the landing that you announced.
 pub type Plan = order(Order) | same(hold: Size)
 
-pub type Command = plan(Plan) | help | quit
+pub type Command = plan(Plan) | look | help | quit
 
 pub table Mistake | message: Str {
   unknown         | "Type a number of palms and a landing, as in \"3 belem\", or \"help\"."
@@ -35,6 +35,7 @@ pub fn parse(line: Str) -> Command {
   normalized = unicode.name_key(line)
   words = unicode.words(normalized)
   match words {
+    ["look"] => :look
     ["help"] | ["?"] => :help
     ["quit"] | ["q"] => :quit
     ["same", ..] | ["s", ..] => :plan(:same(parse_hold(words[1..])))

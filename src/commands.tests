@@ -20,6 +20,7 @@ test "every order can be typed" (order: Order) {
 test "the other commands" {
   expect parse(each("same", "s")) == :plan(:same(0))
   expect parse("same hold 2") == :plan(:same(2))
+  expect parse(each("look", " LOOK ")) == :look
   expect parse(each("help", "?")) == :help
   expect parse(each("quit", "Q")) == :quit
 }

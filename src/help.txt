@@ -6,6 +6,7 @@ they'll supply. Anyone may lie. The rivals then commit, and you choose for real.
   3 belem          Climb 3 palms, and sell at Belém. "3 b" will do.
   3 belem hold 2   The same, but keep 2 baskets at home for tomorrow.
   same             Do just what you announced. "same hold 2" works too.
+  look             See what you would earn, from the words heard so far.
   help, quit
 
 - You have 12 palms, and can climb 6 a morning, or 2 in the rain. A climb costs

@@ -23,8 +23,9 @@ Options is cli.Cli {}
 // The player typed "quit", or the input ended.
 type Quit {}
 
-// Asks until the player types a plan, and deals with help, quitting and mistakes on the way.
-fn ask(question: Str) -> Plan {
+// Asks until the player types a plan, and deals with the other commands and mistakes on the way.
+// `heard` has the words that have been spoken so far.
+fn ask(question: Str, heard: Board, means: Means) -> Plan {
   // The first plan that you type is the answer, just as it was parsed.
   claim if succeeds {
     last commands.parse returned :plan(typed) and typed == result
@@ -42,13 +43,14 @@ fn ask(question: Str) -> Plan {
 
     match command {
       :plan(plan) => return plan
+      :look => Console.print(screens.prospects(heard, means))
       :help => Console.print(help_text)
       :quit => fail Quit {}
     }
   }
 }
 
-fn ask_word() -> Word {
+fn ask_word(heard: Board, means: Means) -> Word {
   // Your word is the last plan that you typed.
   claim if succeeds {
     last ask returned :order(typed)
@@ -57,7 +59,7 @@ fn ask_word() -> Word {
   }
 
   loop {
-    match ask("What do you announce? (palms and landing, as in \"3 belem\")") {
+    match ask("What do you announce? (palms and landing, as in \"3 belem\")", heard, means) {
       :order(order) if order.hold == 0 => return Word {
         climbs: order.climbs,
         landing: order.landing,
@@ -78,7 +80,7 @@ spec fn is_meant(plan: Plan, word: Word, order: Order) -> Bool {
   }
 }
 
-fn ask_order(word: Word, means: Means) -> Order {
+fn ask_order(word: Word, heard: Board, means: Means) -> Order {
   // You're only asked again if what you typed isn't allowed.
   claim before ask(_) {
     every ask(_) returned plan {
@@ -90,7 +92,11 @@ fn ask_order(word: Word, means: Means) -> Order {
   claim if succeeds { last ask returned plan and is_meant(plan, word, result) }
 
   loop {
-    order = match ask("What do you really do? (\"same\", or as in \"2 combu hold 1\")") {
+    order = match ask(
+      "What do you really do? (\"same\", or as in \"2 combu hold 1\")",
+      heard,
+      means,
+    ) {
       :order(order) => order
       :same(hold) => Order { climbs: word.climbs, landing: word.landing, hold }
     }
@@ -144,13 +150,13 @@ fn play_morning(edit season: Season) {
 
   Console.print(screens.dawn(season))
   print_speeches(season.speakers_before_you(), season.board)
-  word = ask_word()
+  word = ask_word(season.board, season.your_means())
 
   sealed = season.commit(word)
   print_speeches(season.speakers_after_you(), sealed.board)
   Console.print("\nThe rivals have made their real choices, in secret.")
   Console.print(screens.prospects(sealed.board, season.your_means()))
-  order = ask_order(word, season.your_means())
+  order = ask_order(word, sealed.board, season.your_means())
   Console.print(screens.market_report(season.settle(sealed, order)))
 }
 

@@ -216,3 +216,28 @@ test "each rival says and does the same, whether or not you keep your word" with
     }
   })
 }
+
+test "\"look\" prints the prospects at either question, and asks again" with scenarios {
+  with_game(() => {
+    output = transcript("look\n3 b\nlook\nsame\n", "--seed 11 --mornings 1")
+    expect output.count("  Belém          R$0  R$59   R$94  R$105   R$92   R$55   -R$6\n") == 3
+    expect output.count("What do you announce?") == 2
+    expect output.count("What do you really do?") == 2
+    expect row_after(output, "season is over", "You")[0] == "R$117"
+  })
+}
+
+test "\"look\" counts just the words that have been heard so far" with scenarios {
+  with_game(() => {
+    // You speak first on the fourth morning.
+    output = transcript("0 b\nsame\n".repeat(3) + "look\n1 b\nlook\n", "--seed 5 --mornings 4")
+    (_, some(morning)) = output.cut_text("Morning 4") else panic("there's a fourth morning")
+    opening = row_after(morning, "Opening", "Today")[1].trim_prefix("R$").to_int()
+    price = (opening else panic("not a price")) - 2 * 3
+    expect row_after(morning, "What do you announce?", "Belém")[1] == "R${2 * price - 15}"
+
+    unasked = row_after(morning, "in secret", "Belém")
+    expect row_after(morning, "What do you really do?", "Belém") == unasked
+    expect row_after(morning, "What do you announce?", "Belém") != unasked
+  })
+}
