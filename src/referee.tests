@@ -221,7 +221,7 @@ pub fn Referee.check_ending(self, screen: Str) {
   for seat, account in @accounts {
     baskets = [2 * account.climbs.sum(), account.sold, account.stored, account.spoiled]
     expect row(screen, names[seat])
-      == [money(account.purse), "{account.words_kept} of {@mornings}"]
+      == [money(account.purse), money(0), "{account.words_kept} of {@mornings}"]
         + baskets.map(count => "{count}")
   }
 

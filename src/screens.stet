@@ -1,10 +1,11 @@
 // All the text that the game prints. Each function returns whole lines, without a final newline.
 import unicode { Align }
 import ./board { Board, Seat }
+import ./deals { Deal }
 import ./grove { Grove, longest_wait }
 import ./market { Day, Landing, Weather }
 import ./picker { Means, Order, Refusal }
-import ./report { Line, Report }
+import ./report { Line, Outcome, Report }
 import ./reputation { Word }
 import ./rivals { Rival }
 import ./season { Season }
@@ -154,6 +155,14 @@ fn sales_row(line: Line) -> List<Text> {
   ]
 }
 
+fn terms(deal: Deal) -> Text { "{reais(deal.fee)} to stay away from {deal.landing.title}" }
+
+fn deal_line(outcome: Outcome) -> Text {
+  deal = outcome.deal
+  taker = if deal.taker is :you { "you" } else { deal.taker.title }
+  "{deal.payer.title} paid {taker} {terms(deal)}: {if outcome.is_betrayed { "BETRAYED" } else { "kept" }}."
+}
+
 pub fn market_report(report: Report) -> Text {
   prices = columns("lrrr", [
     landing_row("", landing => landing.title),
@@ -167,7 +176,9 @@ pub fn market_report(report: Report) -> Text {
   ]
 
   for line in report.lines { rows.push(sales_row(line)) }
-  "\nThe morning boat comes in.\n\n{prices}\n\n{columns("llllrrrrr", rows)}"
+  var parts: List<Text> = ["\nThe morning boat comes in.", prices, columns("llllrrrrr", rows)]
+  if report.outcome is some(outcome) { parts.push(deal_line(outcome)) }
+  parts.join("\n\n")
 }
 
 fn verdict(purses: [Int; 4]) -> Text {
@@ -182,14 +193,15 @@ fn verdict(purses: [Int; 4]) -> Text {
 
 pub fn ending(season: Season) -> Text {
   var rows: List<List<Text>> = [
-    ["Picker", "Purse", "Word kept", "Picked", "Sold", "Stored", "Spoiled"],
+    ["Picker", "Purse", "Fees", "Word kept", "Picked", "Sold", "Stored", "Spoiled"],
   ]
   for seat in Seat.all.sorted_by(seat => -season.purse(seat)) {
     account = season.account(seat)
     kept = "{season.board.reputation(seat).words_kept} of {season.mornings_played}"
     baskets = [account.picked, account.sold, account.stored, account.spoiled]
-    rows.push([Text(seat.title), reais(season.purse(seat)), kept] + baskets.map(count => "{count}"))
+    (purse, fees) = (reais(season.purse(seat)), reais(season.fees[Int(seat)]))
+    rows.push([Text(seat.title), purse, fees, kept] + baskets.map(count => "{count}"))
   }
 
-  "\n=== The season is over ===\n\n{columns("lrrrrrr", rows)}\n\n{verdict(season.purses)}"
+  "\n=== The season is over ===\n\n{columns("lrrrrrrr", rows)}\n\n{verdict(season.purses)}"
 }

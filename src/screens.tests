@@ -139,3 +139,12 @@ test "a refusal names the most that would have been allowed" {
   expect refusal(:too_few_ripe(1)) == "You have 1 ripe palm."
   expect refusal(:too_few_baskets(5)) == "You would have 5 baskets to hold."
 }
+
+test "a deal's line says who paid whom, and whether it was kept" {
+  theirs = Deal { payer: :jaci, taker: :you, landing: :acara, fee: 30 }
+  yours = Deal { payer: :you, taker: :tiao, landing: :belem, fee: 45 }
+  expect deal_line(Outcome { deal: theirs, is_betrayed: false })
+    == "Jaci paid you R$30 to stay away from Acará: kept."
+  expect deal_line(Outcome { deal: yours, is_betrayed: true })
+    == "You paid Tião R$45 to stay away from Belém: BETRAYED."
+}

@@ -1,6 +1,7 @@
 // The whole game. Each morning, the pickers speak in turn, the rivals commit, and you act.
 import random
 import ./board { Board, Seat }
+import ./deals { Deal }
 import ./grove { Grove, is_one_night_later }
 import ./market { Day, Landing }
 import ./picker { Means, Order, Picker }
@@ -16,6 +17,9 @@ pub type Season {
   // It has the words of those who speak before you this morning.
   pub readonly board: Board,
   pub readonly purses: [Int; 4] = [0; 4],
+  // The fees that each picker has received, less those that they have paid. The purses include
+  // them.
+  pub readonly fees: [Int; 4] = [0; 4],
   // A rival's grove never leaves this module, so that no screen can show it.
   pickers: [Picker; 4],
   whims: [Percent; 4] = [0; 4],
@@ -25,7 +29,12 @@ pub type Season {
 }
 
 // The rivals' sealed orders for one morning. Other modules can read only what was said aloud.
-pub unique type Commitments { pub readonly board: Board, orders: List<Order> }
+pub unique type Commitments {
+  pub readonly board: Board,
+  // This is none unless both sides agreed.
+  pub readonly deal: Deal?,
+  orders: List<Order>,
+}
 
 // What has become of one picker's baskets, which anyone could add up from the reports.
 pub data Account { picked: Size, sold: Size, stored: Size, spoiled: Size }
@@ -194,7 +203,7 @@ pub fn Season.commit(self, your_word: Word) -> Commitments {
 
   board = @hear(@speakers_after_you(), @board.with_word(:you, your_word))
   orders = Rival.all.map(rival => rival.commit(board, @secrets(rival)))
-  Commitments { board, orders }
+  Commitments { board, deal: none, orders }
 }
 
 fn Season.work(edit self, seat: Seat, spoken: Board, order: Order) -> Move {
@@ -207,11 +216,18 @@ fn Season.work(edit self, seat: Seat, spoken: Board, order: Order) -> Move {
   Move { seat, word, order, split }
 }
 
-// The purse changes by just what the line shows. The river remembers what the picker really did,
+// The taker gets the fee and the payer loses it, whether or not the deal is kept.
+spec fn fee_for(seat: Seat, report: Report) -> Int {
+  deal = report.outcome?.deal else return 0
+  (if seat == deal.taker { deal.fee } else { 0 }) - (if seat == deal.payer { deal.fee } else { 0 })
+}
+
+// The purse changes by just what the report shows. The river remembers what the picker really did,
 // and not what they said.
-spec fn has_recorded(before: Season, after: Season, line: Line) -> Bool {
+spec fn has_recorded(before: Season, after: Season, line: Line, fee: Int) -> Bool {
   Move { seat, order, split, .. } = line.move
-  after.purse(seat) == before.purse(seat) + line.earned
+  after.purse(seat) == before.purse(seat) + line.earned + fee
+    and after.fees[Int(seat)] == before.fees[Int(seat)] + fee
     and is_recorded(
       before.board.reputation(seat),
       after.board.reputation(seat),
@@ -221,16 +237,28 @@ spec fn has_recorded(before: Season, after: Season, line: Line) -> Bool {
     )
 }
 
+fn Season.add_fee(edit self, seat: Seat, amount: Int) {
+  @purses[Int(seat)] += amount
+  @fees[Int(seat)] += amount
+}
+
 fn Season.record(edit self, report: Report) {
   proved require report.lines.size == 4
   proved require every seat: Seat { report.lines[Int(seat)].move.seat == seat }
 
-  claim every seat: Seat { has_recorded(old self, self, report.lines[Int(seat)]) }
+  claim every seat: Seat {
+    has_recorded(old self, self, report.lines[Int(seat)], fee_for(seat, report))
+  }
 
   for line in report.lines {
     move = line.move
     @purses[Int(move.seat)] += line.earned
     @board.reputations[Int(move.seat)].record(move.order.climbs, move.split.stored, line.kept_word)
+  }
+
+  if report.outcome is some(outcome) {
+    @add_fee(outcome.deal.payer, -outcome.deal.fee)
+    @add_fee(outcome.deal.taker, outcome.deal.fee)
   }
 }
 
@@ -280,7 +308,13 @@ pub fn Season.settle(edit self, take sealed: Commitments, your_order: Order) -> 
   }
 
   // Each purse and each reputation changes by just what the report shows.
-  claim every seat: Seat { has_recorded(old self, self, result.lines[Int(seat)]) }
+  claim every seat: Seat {
+    has_recorded(old self, self, result.lines[Int(seat)], fee_for(seat, result))
+  }
+
+  // The deal in the report is the one that was struck, and it neither makes nor loses money.
+  claim result.outcome?.deal == old sealed.deal
+  claim @purses.sum() == (old @purses).sum() + result.lines.sum(line => line.earned)
 
   // The forecast comes true.
   claim if (old @board.tomorrow) is some(forecast) { @board.today == forecast }
@@ -293,7 +327,7 @@ pub fn Season.settle(edit self, take sealed: Commitments, your_order: Order) -> 
     moves.push(@work(rival.seat, sealed.board, sealed.orders[Int(rival)]))
   }
 
-  report = Report(@board.today, moves)
+  report = Report(@board.today, moves, sealed.deal)
   @record(report)
   @mornings_played += 1
   if @board.tomorrow is some(tomorrow) { @open_morning(tomorrow) }

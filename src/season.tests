@@ -251,3 +251,36 @@ test "the rivals can be beaten, but a simple habit doesn't walk over them" {
   wins = habits.map(habit => seeds.count(seed => wins_by_habit(seed, habit)))
   expect wins.any(count => count >= 5) and wins.all(count => count <= 20)
 }
+
+const zefa_pays = Deal { payer: :zefa, taker: :you, landing: :acara, fee: 30 }
+
+// Plays the one morning of seed 11 as if Dona Zefa had paid you, once you've named 3 for Belém.
+fn paid_by_zefa(order: Order) -> (Season, Report) {
+  var season = Season(11, 1), sealed = season.commit(Word { climbs: 3, landing: :belem })
+  sealed.deal = zefa_pays
+  report = season.settle(sealed, order)
+  (season, report)
+}
+
+test "a fee moves from purse to purse, and is no part of the earnings" {
+  (season, report) = paid_by_zefa(Order { climbs: 3, landing: :belem })
+  expect report.lines.map(line => line.earned) == [117, 55, 55, 44]
+  expect report.outcome?.deal == zefa_pays and report.outcome?.is_betrayed == false
+  expect season.purses == [147, 25, 55, 44] and season.fees == [30, -30, 0, 0]
+}
+
+test "a betrayal is one broken word, and the fee still moves" {
+  (season, report) = paid_by_zefa(Order { climbs: 3, landing: :acara })
+  expect report.outcome?.is_betrayed == true and not report.lines[0].kept_word
+  expect report.lines[..2].map(line => line.earned) == [-21, -35]
+  expect season.purses[..2] == [9, -65]
+  expect season.board.reputation(:you).trust == 35
+}
+
+test "going to a third landing, or delivering nothing, betrays no deal" {
+  (landing, hold, kept_word, purse) =
+    each((Landing.combu, 0, false, 117), (Landing.acara, 6, true, -15))
+  (season, report) = paid_by_zefa(Order { climbs: 3, landing, hold })
+  expect report.outcome?.is_betrayed == false and report.lines[0].kept_word == kept_word
+  expect season.purse(:you) == purse
+}
