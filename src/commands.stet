@@ -1,10 +1,13 @@
 // Reads the lines that the player types, such as "3 belem hold 2".
 import unicode
+import ./deals { Bargain, Fee }
 import ./market { Landing }
 import ./picker { Climbs, Order }
+import ./reputation { Word }
+import ./rivals { Rival }
 
 // `same` stands for the climbs and the landing that you announced.
-pub type Plan = order(Order) | same(hold: Size)
+pub type Plan = order(Order) | same(hold: Size) | bargain(Word, Bargain)
 
 pub type Command = plan(Plan) | look | help | quit
 
@@ -13,13 +16,34 @@ pub table Mistake | message: Str {
   bad_climbs      | "You can climb from 0 to 6 palms in a morning."
   bad_landing     | "The landings are Acará, Belém and Combu, or just a, b and c."
   bad_hold        | "To keep baskets at home, end the line with \"hold\" and a number, as in \"hold 2\"."
+  bad_rival       | "The rivals are zefa, tiao and jaci, or just z, t and j."
+  bad_fee         | "After \"pay\" come a name and a whole fee from 1 to 200, as in \"pay jaci 30\"."
+  misplaced_deal  | "You can only deal as you announce, as in \"4 belem pay jaci 30\"."
 }
 
-// Accepts the start of a landing's name, with or without its accent.
+// Accepts the start of a name, with or without its accent.
+fn is_short_for(word: Str, name: Str, title: Str) -> Bool {
+  name.starts_with(word) or unicode.name_key(title).starts_with(word)
+}
+
 fn parse_landing(word: Str) -> Landing {
-  Landing.all.first_where(landing => {
-    landing.name.starts_with(word) or unicode.name_key(landing.title).starts_with(word)
-  }) else fail Mistake.bad_landing
+  Landing.all.first_where(landing => is_short_for(word, landing.name, landing.title))
+    else fail Mistake.bad_landing
+}
+
+fn parse_word(digits: Str, place: Str) -> Word {
+  number = digits.to_int() else fail Mistake.unknown
+  climbs = Climbs.of(number) else fail Mistake.bad_climbs
+  Word { climbs, landing: parse_landing(place) }
+}
+
+// Reads the words that follow "pay".
+fn parse_pay(words: [Str]) -> Bargain {
+  [name, digits] = words else fail Mistake.bad_fee
+  rival = Rival.all.first_where(rival => is_short_for(name, rival.name, rival.seat.title))
+    else fail Mistake.bad_rival
+  amount = digits.to_int() else fail Mistake.bad_fee
+  :pay(rival, Fee.of(amount) else fail Mistake.bad_fee)
 }
 
 fn parse_hold(words: [Str]) -> Size {
@@ -38,11 +62,12 @@ pub fn parse(line: Str) -> Command {
     ["look"] => :look
     ["help"] | ["?"] => :help
     ["quit"] | ["q"] => :quit
+    [digits, place, "pay", ..] => :plan(:bargain(parse_word(digits, place), parse_pay(words[3..])))
+    _ if words.has("pay") => fail Mistake.misplaced_deal
     ["same", ..] | ["s", ..] => :plan(:same(parse_hold(words[1..])))
     [digits, place, ..] => {
-      number = digits.to_int() else fail Mistake.unknown
-      climbs = Climbs.of(number) else fail Mistake.bad_climbs
-      :plan(:order(Order { climbs, landing: parse_landing(place), hold: parse_hold(words[2..]) }))
+      Word { climbs, landing } = parse_word(digits, place)
+      :plan(:order(Order { climbs, landing, hold: parse_hold(words[2..]) }))
     }
     else => fail Mistake.unknown
   }

@@ -32,3 +32,23 @@ test "each mistake is named" {
   expect parse(each("3 b 2", "3 b hold", "3 b hold -1", "3 b hold 1 2", "same b")) fails :bad_hold
   expect parse("3 b hold 99999999999999999999") fails :bad_hold
 }
+
+test "every offer can be typed" (word: Word, rival: Rival, fee: Fee) {
+  expect parse("{word.climbs} {word.landing.name} pay {rival.name} {fee}")
+    == :plan(:bargain(word, :pay(rival, fee)))
+}
+
+test "a rival's name is typed as freely as a landing's" {
+  expect parse("4 B PAY {each("T", "ti", "Tião", "TIÃO", "tia\u{303}o")} 1")
+    == parse("4 b pay tiao 1")
+  expect parse("4 b pay {each("z", "ZEFA", "dona")} 200") == parse("4 b pay zefa 200")
+}
+
+test "each mistake in an offer is named" {
+  expect parse("4 a pay {each("nobody", "you", "jacir", "5")} 5") fails :bad_rival
+  expect parse("4 a pay zefa {each("0", "201", "-5", "1.5", "", "5 5", "5 hold 1")}") fails :bad_fee
+  expect parse(each("4 a pay", "4 a pay zefa 99999999999999999999")) fails :bad_fee
+  expect parse(
+    each("pay z 5", "4 pay z 5", "same pay z 5", "4 a hold 1 pay z 5")
+  ) fails :misplaced_deal
+}

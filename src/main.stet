@@ -2,7 +2,8 @@
 import cli
 import io
 import system
-import ./commands { Plan }
+import ./commands { Mistake, Plan }
+import ./deals { Bargain, Deal }
 import ./picker { Means, Order }
 import ./reputation { Word }
 import ./rivals { Rival }
@@ -50,23 +51,34 @@ fn ask(question: Str, heard: Board, means: Means) -> Plan {
   }
 }
 
-fn ask_word(heard: Board, means: Means) -> Word {
-  // Your word is the last plan that you typed.
-  claim if succeeds {
-    last ask returned :order(typed)
-      and typed.climbs == result.climbs
-      and typed.landing == result.landing
+// Your word and your bargain are those in the plan that you typed.
+spec fn is_announced(plan: Plan, word: Word, bargain: Bargain?) -> Bool {
+  match plan {
+    :order(typed) =>
+      typed.climbs == word.climbs and typed.landing == word.landing and bargain is none
+    :bargain(said, asked) => said == word and bargain == asked
+    :same(_) => false
   }
+}
+
+fn ask_word(heard: Board, means: Means) -> (Word, Bargain?) {
+  claim if succeeds {
+    last ask returned plan and is_announced(plan, result.0, result.1)
+  }
+
+  claim if succeeds { result.1?.obstacle(heard) is none }
 
   loop {
     match ask("What do you announce? (palms and landing, as in \"3 belem\")", heard, means) {
-      :order(order) if order.hold == 0 => return Word {
-        climbs: order.climbs,
-        landing: order.landing,
-      }
+      :order(order) if order.hold == 0 =>
+        return (Word { climbs: order.climbs, landing: order.landing }, none)
       :order(_) =>
         Console.print("Announce just the palms and the landing. You can hold baskets later.")
       :same(_) => Console.print("You haven't announced anything yet this morning.")
+      :bargain(word, bargain) => {
+        reason = bargain.obstacle(heard) else return (word, bargain)
+        Console.print(screens.obstacle(reason))
+      }
     }
   }
 }
@@ -77,6 +89,7 @@ spec fn is_meant(plan: Plan, word: Word, order: Order) -> Bool {
     :order(typed) => order == typed
     :same(hold) =>
       order.climbs == word.climbs and order.landing == word.landing and order.hold == hold
+    :bargain(_, _) => false
   }
 }
 
@@ -99,6 +112,10 @@ fn ask_order(word: Word, heard: Board, means: Means) -> Order {
     ) {
       :order(order) => order
       :same(hold) => Order { climbs: word.climbs, landing: word.landing, hold }
+      :bargain(_, _) => {
+        Console.print(Mistake.misplaced_deal.message)
+        continue
+      }
     }
 
     reason = means.refusal(order) else return order
@@ -106,7 +123,8 @@ fn ask_order(word: Word, heard: Board, means: Means) -> Order {
   }
 }
 
-fn print_speeches(speakers: [Rival], board: Board) {
+// Your offer is answered just before that rival's speech.
+fn print_speeches(speakers: [Rival], board: Board, bargain: Bargain?, deal: Deal?) {
   proved require every rival in speakers { board.word(rival.seat) is not none }
 
   claim before screens.speech(rival, word) { board.word(rival.seat) == word }
@@ -114,6 +132,10 @@ fn print_speeches(speakers: [Rival], board: Board) {
 
   for rival in speakers {
     word = board.word(rival.seat) else panic("these rivals have spoken")
+    if bargain is some(:pay(asked, fee)) and asked == rival {
+      Console.print(screens.answer(rival, fee, deal is not none))
+    }
+
     Console.print(screens.speech(rival, word))
   }
 }
@@ -140,20 +162,20 @@ fn play_morning(edit season: Season) {
   }
 
   // The morning is settled once, with the word and the order that you gave.
-  claim before ask_order(word, _) { last ask_word returned said and said == word }
+  claim before ask_order(word, _) { last ask_word returned said and said.0 == word }
   claim before Season.settle(_, sealed, _) {
-    last ask_word returned said and sealed.board.word(:you) == said
+    last ask_word returned said and sealed.board.word(:you) == said.0
   }
 
   claim before Season.settle(_, _, order) { last ask_order returned chosen and chosen == order }
   claim if succeeds { season.mornings_played == old season.mornings_played + 1 }
 
   Console.print(screens.dawn(season))
-  print_speeches(season.speakers_before_you(), season.board)
-  word = ask_word(season.board, season.your_means())
+  print_speeches(season.speakers_before_you(), season.board, none, none)
+  (word, bargain) = ask_word(season.board, season.your_means())
 
-  sealed = season.commit(word)
-  print_speeches(season.speakers_after_you(), sealed.board)
+  sealed = season.commit(word, bargain)
+  print_speeches(season.speakers_after_you(), sealed.board, bargain, sealed.deal)
   Console.print("\nThe rivals have made their real choices, in secret.")
   Console.print(screens.prospects(sealed.board, season.your_means()))
   order = ask_order(word, sealed.board, season.your_means())

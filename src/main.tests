@@ -241,3 +241,67 @@ test "\"look\" counts just the words that have been heard so far" with scenarios
     expect row_after(morning, "What do you announce?", "Belém") != unasked
   })
 }
+
+// Plays these lines from the second morning of seed 5, when only Dona Zefa speaks after you.
+fn second_morning(input: Str) -> Text {
+  output = transcript("4 b\nsame\n{input}", "--seed 5 --mornings 4")
+  (_, some(rest)) = output.cut_text("=== Morning 2") else panic("there's a second morning")
+  expect row_after(rest, "Picker", "You")[0] == "-R$4"
+  expect row_after(rest, "Picker", "Dona Zefa")[0] == "-R$5"
+  rest
+}
+
+fn earned(output: Str, name: Str) -> Int {
+  referee.number(row_after(output, "boat comes in", name).last() else panic("the row is empty"))
+}
+
+fn third_purse(output: Str, name: Str) -> Int {
+  referee.number(row_after(output, "Morning 3", name)[0])
+}
+
+test "an offer that can't be made gets a reason, and the question again" with scenarios {
+  (line, reason) = each(
+    ("4 a pay zefa 0", "a whole fee from 1 to 200"),
+    ("4 a pay zefa 201", "a whole fee from 1 to 200"),
+    ("4 a pay nobody 5", "The rivals are zefa, tiao and jaci"),
+    ("4 a pay tiao 5", "Tião has already spoken."),
+  )
+
+  with_game(() => {
+    output = second_morning("{line}\n")
+    expect output.contains(reason) and output.count("What do you announce?") == 2
+  })
+}
+
+test "a rival who meant to go elsewhere takes any fee" with scenarios {
+  with_game(() => {
+    output = second_morning("4 A PAY Z 1\n4 a pay z 1\nsame\n")
+    expect output.contains("Dona Zefa takes your R$1.\nDona Zefa: \"3 palms for Belém,")
+    expect output.count("You can only deal as you announce") == 1
+    expect output.contains(
+      "\n\nYou paid Dona Zefa R$1 to stay away from Acará: kept.\n\n=== Morning 3"
+    )
+    expect (earned(output, "You"), earned(output, "Dona Zefa")) == (60, 231)
+    expect (third_purse(output, "You"), third_purse(output, "Dona Zefa")) == (55, 227)
+  })
+}
+
+test "an offer that's turned down changes nothing, and your word stands" with scenarios {
+  with_game(() => {
+    rest = "\nsame\n" + "2 b\nsame\n".repeat(2)
+    output = second_morning("1 a pay zefa 1{rest}")
+    expect output.contains("Dona Zefa turns down your R$1.\nDona Zefa: \"3 palms for Acará,")
+    expect output.replace("Dona Zefa turns down your R$1.\n", "") == second_morning("1 a{rest}")
+  })
+}
+
+test "a large fee sends a rival elsewhere, and can take your purse below zero" with scenarios {
+  with_game(() => {
+    output = second_morning("1 a pay zefa 200\nsame\n")
+    expect output.contains("Dona Zefa takes your R$200.")
+    hers = row_after(output, "boat comes in", "Dona Zefa")
+    expect hers[1] != "Acará" and hers[4] == "kept"
+    expect third_purse(output, "You") == -4 + earned(output, "You") - 200 < 0
+    expect third_purse(output, "Dona Zefa") == -5 + earned(output, "Dona Zefa") + 200
+  })
+}

@@ -52,7 +52,7 @@ fn row(screen: Str, label: Str) -> List<Text> {
     .split_off(1)
 }
 
-fn number(cell: Str) -> Int {
+pub fn number(cell: Str) -> Int {
   cell.replace("R$", "").replace(",", "").to_int() else panic("not a number: {cell}")
 }
 

@@ -18,6 +18,9 @@ const jaci_loyalty = 25
 // What a rival knows that the others don't. `whim` is drawn anew each morning, from 0 to 99.
 pub data Secrets { means: Means, whim: Percent }
 
+// An order, and what it's worth by the rival's own forecast and measure.
+data Plan { order: Order, value: Int }
+
 pub fn Rival.at(seat: Seat) -> Rival? { Rival.all.first_where(rival => rival.seat == seat) }
 
 // Only the fullest purse wins, so a rival plays for the lead. One who played for their purse alone
@@ -31,19 +34,24 @@ fn Rival.is_bluffing(self, board: Board, secrets: Secrets) -> Bool {
   self is :tiao and secrets.whim < board.reputation(@seat).trust
 }
 
-// Tries naming each landing, to see how far the others would make way there.
-fn Rival.best_plan(self, board: Board, secrets: Secrets) -> Order {
-  claim secrets.means.allows(result)
+// Tries naming each landing but `barred`, to see how far the others would make way there.
+fn Rival.best_plan(self, board: Board, secrets: Secrets, barred: Landing?) -> Plan {
+  claim secrets.means.allows(result.order) and result.order.landing != barred
 
   usual_climbs = @outlook(board, secrets).best_reply().climbs
-  plans = Landing.all.map(landing => {
+  plans = Landing.all.filter(landing => landing != barred).map(landing => {
     outlook = @outlook(board.with_word(@seat, Word { climbs: usual_climbs, landing }), secrets)
     order = outlook.best_at(landing)
-    (order, outlook.value(order))
+    Plan { order, value: outlook.value(order) }
   })
 
-  (best, _) = plans.max_by(((_, value)) => value) else panic("there are landings")
-  best
+  plans.max_by(plan => plan.value) else panic("there are landings")
+}
+
+// What the rival would give up by naming a landing other than this one, if it's their turn to
+// speak.
+pub fn Rival.cost_of_staying_away(self, board: Board, secrets: Secrets, landing: Landing) -> Int {
+  @best_plan(board, secrets, none).value - @best_plan(board, secrets, landing).value
 }
 
 // The rival has spoken, and can climb what they said unless it's a bluff.
@@ -53,10 +61,12 @@ pub spec fn Rival.has_sound_word(self, board: Board, secrets: Secrets) -> Bool {
 }
 
 // A bluff names the landing that the rival wants, and enough palms to scare the others away.
-pub fn Rival.announce(self, board: Board, secrets: Secrets) -> Word {
+// `barred` is a landing that the rival has taken a fee to stay away from.
+pub fn Rival.announce(self, board: Board, secrets: Secrets, barred: Landing? = none) -> Word {
+  claim result.landing != barred
   claim @is_bluffing(board, secrets) or result.climbs <= secrets.means.most_climbs()
 
-  best = @best_plan(board, secrets)
+  best = @best_plan(board, secrets, barred).order
   threat = board.estimated_means(@seat).most_climbs()
   climbs = if @is_bluffing(board, secrets) { max(threat, best.climbs) } else { best.climbs }
   Word { climbs, landing: best.landing }

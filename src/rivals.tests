@@ -109,3 +109,26 @@ test "your threat moves no rival who doesn't believe you" {
   board.reputations[Int(Seat.you)].trust = 0
   expect rival.announce(board, sober) == rival.announce(board.with_word(:you, to(:combu, 6)), sober)
 }
+
+test "staying away costs a rival something only at the landing that they wanted" {
+  (rival, secrets, barred) = (each(Rival.all), each(sober, tempted), each(Landing.all))
+  board = board_with(rival, none, to(:combu, 6))
+  (wanted, named) = (rival.announce(board, secrets), rival.announce(board, secrets, barred))
+  cost = rival.cost_of_staying_away(board, secrets, barred)
+  expect named.landing != barred
+  expect if wanted.landing == barred { cost > 0 } else { cost == 0 and named == wanted }
+}
+
+test "the cost of staying away, worked out by hand" {
+  // Everyone else rests, so her one palm sells at R$120 - 2 * R$5, or else at R$90 - 2 * R$3.
+  board = Board {
+    today: Day { weather: :fair, openings: [60, 90, 120] },
+    tomorrow: none,
+    mornings_after: 0,
+    reputations: [Reputation { trust: 100 }; 4],
+    words: [to(:acara, 0), none, to(:acara, 0), to(:acara, 0)],
+  }
+
+  secrets = Secrets { ..sober, means: Means { ..sober.means, ripe: 1 } }
+  expect Rival.zefa.cost_of_staying_away(board, secrets, :combu) == 2 * 110 - 2 * 84
+}

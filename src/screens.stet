@@ -1,7 +1,7 @@
 // All the text that the game prints. Each function returns whole lines, without a final newline.
 import unicode { Align }
 import ./board { Board, Seat }
-import ./deals { Deal }
+import ./deals { Deal, Fee, Obstacle }
 import ./grove { Grove, longest_wait }
 import ./market { Day, Landing, Weather }
 import ./picker { Means, Order, Refusal }
@@ -115,6 +115,10 @@ pub fn speech(rival: Rival, word: Word) -> Text {
   "{rival.seat.title}: \"{saying}\""
 }
 
+pub fn answer(rival: Rival, fee: Fee, is_taken: Bool) -> Text {
+  "{rival.seat.title} {if is_taken { "takes" } else { "turns down" }} your {reais(fee)}."
+}
+
 // It uses only what was said aloud, so it gives away nothing of the rivals' real choices.
 pub fn prospects(board: Board, means: Means) -> Text {
   outlook = board.outlook(means, board.promised_supply(:you))
@@ -136,6 +140,12 @@ pub fn refusal(reason: Refusal) -> Text {
     :over_climb_limit(most) => "In this weather you can climb only {palms(most)}."
     :too_few_ripe(ripe) => "You have {ripe.with_noun("ripe palm", "ripe palms")}."
     :too_few_baskets(most) => "You would have {most.with_noun("basket", "baskets")} to hold."
+  }
+}
+
+pub fn obstacle(reason: Obstacle) -> Text {
+  match reason {
+    :has_spoken(rival) => "{rival.seat.title} has already spoken. You can only pay a later speaker."
   }
 }
 

@@ -1,7 +1,7 @@
 // The whole game. Each morning, the pickers speak in turn, the rivals commit, and you act.
 import random
 import ./board { Board, Seat }
-import ./deals { Deal }
+import ./deals { Bargain, Deal, Fee }
 import ./grove { Grove, is_one_night_later }
 import ./market { Day, Landing }
 import ./picker { Means, Order, Picker }
@@ -147,7 +147,7 @@ pub fn Season.speakers_after_you(self) -> List<Rival> {
 fn Season.your_turn(self) -> Int { @speakers().find(:you) else panic("everyone speaks") }
 
 // Returns the board once each of these rivals has spoken, having heard the ones before.
-fn Season.hear(self, speakers: [Rival], take board: Board) -> Board {
+fn Season.hear(self, speakers: [Rival], take board: Board, deal: Deal? = none) -> Board {
   proved require @has_sound_words(board)
 
   claim @has_sound_words(result)
@@ -158,13 +158,23 @@ fn Season.hear(self, speakers: [Rival], take board: Board) -> Board {
     if speakers.has(rival) { word is not none } else { word == (old board).word(rival.seat) }
   }
 
+  // Whoever took a fee names another landing, and nobody else is kept from any.
+  claim if deal is some(struck) {
+    every rival in speakers {
+      if rival.seat == struck.taker { result.word(rival.seat)?.landing != struck.landing }
+    }
+  }
+
+  claim before Rival.announce(rival, _, _, barred) { barred is none or deal?.taker == rival.seat }
+
   // Each rival speaks from the public board and their own secrets.
   claim before Rival.announce(rival, heard, secrets) {
     heard == Board { ..old board, words: heard.words } and secrets == @secrets(rival)
   }
 
   for rival in speakers {
-    board = board.with_word(rival.seat, rival.announce(board, @secrets(rival)))
+    barred = if deal?.taker == rival.seat { deal?.landing } else { none }
+    board = board.with_word(rival.seat, rival.announce(board, @secrets(rival), barred))
   }
 
   board
@@ -183,9 +193,33 @@ fn Season.open_morning(edit self, today: Day) {
   @board = @hear(@speakers_before_you(), @board)
 }
 
-// The rivals hear your word, finish speaking, and seal their orders.
-pub fn Season.commit(self, your_word: Word) -> Commitments {
+// A rival answers your offer in their turn, once those between you have spoken.
+fn Season.takes_fee(self, rival: Rival, your_word: Word, fee: Fee) -> Bool {
   proved require @is_at_dawn()
+
+  between = @speakers_after_you().filter(other => Int(other) < Int(rival))
+  heard = @hear(between, @board.with_word(:you, your_word))
+  fee > rival.cost_of_staying_away(heard, @secrets(rival), your_word.landing)
+}
+
+// Returns the deal that your bargain leads to, or none if it's turned down.
+fn Season.strike(self, your_word: Word, bargain: Bargain) -> Deal? {
+  proved require @is_at_dawn()
+
+  match bargain {
+    :pay(rival, fee) if @takes_fee(rival, your_word, fee) => Deal {
+      payer: :you,
+      taker: rival.seat,
+      landing: your_word.landing,
+      fee,
+    }
+    :pay(_, _) => none
+  }
+}
+
+// The rivals hear your word, answer any offer of yours, finish speaking, and seal their orders.
+pub fn Season.commit(self, your_word: Word, bargain: Bargain? = none) -> Commitments {
+  proved require @is_at_dawn(), bargain?.obstacle(@board) is none
 
   // Each rival chooses an allowed order, from the public board and their own secrets alone.
   claim @allows(result)
@@ -201,9 +235,10 @@ pub fn Season.commit(self, your_word: Word) -> Commitments {
     if @board.word(seat) is some(heard) { result.board.word(seat) == heard }
   }
 
-  board = @hear(@speakers_after_you(), @board.with_word(:you, your_word))
+  deal = if bargain is some(asked) { @strike(your_word, asked) } else { none }
+  board = @hear(@speakers_after_you(), @board.with_word(:you, your_word), deal)
   orders = Rival.all.map(rival => rival.commit(board, @secrets(rival)))
-  Commitments { board, deal: none, orders }
+  Commitments { board, deal, orders }
 }
 
 fn Season.work(edit self, seat: Seat, spoken: Board, order: Order) -> Move {

@@ -284,3 +284,26 @@ test "going to a third landing, or delivering nothing, betrays no deal" {
   expect report.outcome?.is_betrayed == false and report.lines[0].kept_word == kept_word
   expect season.purse(:you) == purse
 }
+
+test "a rival takes just a fee that's more than staying away costs them in their turn" {
+  var season = Season(each(0..8), 5), rival = each(Rival.all)
+  for _ in 0..3 { _ = season.play(modest) }
+
+  // You speak first, and name a landing with no climbs, which scares nobody off.
+  word = Word { climbs: 0, landing: :belem }
+  plain = season.commit(word)
+  var heard = copy plain.board
+  for later in Int(rival.seat)..4 { heard.words[later] = none }
+  cost = rival.cost_of_staying_away(heard, season.secrets(rival), :belem)
+
+  if Fee.of(cost) is some(fee) {
+    refused = season.commit(word, Bargain.pay(rival, fee))
+    expect refused.deal is none and refused.board == plain.board and refused.orders == plain.orders
+  }
+
+  if Fee.of(cost + 1) is some(fee) {
+    taken = season.commit(word, Bargain.pay(rival, fee))
+    expect taken.deal == Deal { payer: :you, taker: rival.seat, landing: :belem, fee }
+    expect taken.board.word(rival.seat)?.landing != Landing.belem
+  }
+}
