@@ -24,8 +24,9 @@ pub data Board {
 // Best replies can chase each other forever, so a forecast stops after this many rounds.
 const forecast_rounds = 3
 
-// One picker's expected baskets at each landing, in hundredths.
-type Guess { hundredths: [Size; 3] = [0; 3] }
+// One picker's expected baskets at each landing, in hundredths. `reply` is the order that would
+// suit them best, once it has been worked out.
+type Guess { hundredths: [Size; 3] = [0; 3], reply: Order? = none }
 
 fn Guess.add(edit self, load: Load, chance: Percent) {
   @hundredths[Int(load.landing)] += load.size() * chance
@@ -74,12 +75,14 @@ fn Board.guess(self, seat: Seat, others: Supply) -> Guess {
     doubt -= trust
   }
 
-  guess.add(means.split(@outlook(means, others).best_reply()).load, doubt)
+  reply = @outlook(means, others).best_reply()
+  guess.add(means.split(reply).load, doubt)
+  guess.reply = reply
   guess
 }
 
-// What `seat` expects the others to deliver, when each of them replies to the rest.
-pub fn Board.forecast(self, seat: Seat) -> Supply {
+// What `seat` expects of each picker, when each of them replies to the rest.
+fn Board.guesses(self, seat: Seat) -> [Guess; 4] {
   // Whoever is guessed first gets the pick of the landings, so each picker starts with themselves.
   order = Seat.all.sorted_by(other => other != seat)
   var guesses = [Guess {}; 4]
@@ -89,7 +92,18 @@ pub fn Board.forecast(self, seat: Seat) -> Supply {
     }
   }
 
-  supply_without(guesses, seat)
+  guesses
+}
+
+// What `seat` expects the others to deliver.
+pub fn Board.forecast(self, seat: Seat) -> Supply { supply_without(@guesses(seat), seat) }
+
+// What that forecast has you doing, if you haven't spoken yet. It's none if you'd deliver nothing.
+pub fn Board.your_expected_trip(self, seat: Seat) -> Word? {
+  yours = @guesses(seat)[Int(Seat.you)]
+  reply = yours.reply else panic("a forecast has at least one round")
+  if yours.hundredths[Int(reply.landing)] == 0 { return none }
+  Word { climbs: reply.climbs, landing: reply.landing }
 }
 
 // What the others would deliver if each did just as they said, and held nothing back.

@@ -18,7 +18,8 @@ pub table Mistake | message: Str {
   bad_hold        | "To keep baskets at home, end the line with \"hold\" and a number, as in \"hold 2\"."
   bad_rival       | "The rivals are zefa, tiao and jaci, or just z, t and j."
   bad_fee         | "After \"pay\" come a name and a whole fee from 1 to 200, as in \"pay jaci 30\"."
-  misplaced_deal  | "You can only deal as you announce, as in \"4 belem pay jaci 30\"."
+  misplaced_deal  | "You can only deal as you announce, as in \"3 b deal\" or \"4 b pay jaci 30\"."
+  two_deals       | "A morning has one deal at most, so use either \"deal\" or \"pay\"."
 }
 
 // Accepts the start of a name, with or without its accent.
@@ -62,8 +63,10 @@ pub fn parse(line: Str) -> Command {
     ["look"] => :look
     ["help"] | ["?"] => :help
     ["quit"] | ["q"] => :quit
+    _ if words.has("deal") and words.has("pay") => fail Mistake.two_deals
+    [digits, place, "deal"] => :plan(:bargain(parse_word(digits, place), :accept))
     [digits, place, "pay", ..] => :plan(:bargain(parse_word(digits, place), parse_pay(words[3..])))
-    _ if words.has("pay") => fail Mistake.misplaced_deal
+    _ if words.has("deal") or words.has("pay") => fail Mistake.misplaced_deal
     ["same", ..] | ["s", ..] => :plan(:same(parse_hold(words[1..])))
     [digits, place, ..] => {
       Word { climbs, landing } = parse_word(digits, place)

@@ -52,3 +52,12 @@ test "each mistake in an offer is named" {
     each("pay z 5", "4 pay z 5", "same pay z 5", "4 a hold 1 pay z 5")
   ) fails :misplaced_deal
 }
+
+test "a deal is accepted at the end of an announcement, and nowhere else" {
+  expect parse(each("3 belem deal", "3 B DEAL"))
+    == :plan(:bargain(Word { climbs: 3, landing: :belem }, :accept))
+  expect parse(
+    each("deal", "3 deal", "same deal", "3 b hold 1 deal", "3 b deal hold 1")
+  ) fails :misplaced_deal
+  expect parse(each("3 b deal pay z 5", "3 b pay z 5 deal")) fails :two_deals
+}

@@ -61,12 +61,12 @@ spec fn is_announced(plan: Plan, word: Word, bargain: Bargain?) -> Bool {
   }
 }
 
-fn ask_word(heard: Board, means: Means) -> (Word, Bargain?) {
+fn ask_word(heard: Board, means: Means, offer: Deal?) -> (Word, Bargain?) {
   claim if succeeds {
     last ask returned plan and is_announced(plan, result.0, result.1)
   }
 
-  claim if succeeds { result.1?.obstacle(heard) is none }
+  claim if succeeds { result.1?.obstacle(result.0, heard, offer) is none }
 
   loop {
     match ask("What do you announce? (palms and landing, as in \"3 belem\")", heard, means) {
@@ -76,7 +76,7 @@ fn ask_word(heard: Board, means: Means) -> (Word, Bargain?) {
         Console.print("Announce just the palms and the landing. You can hold baskets later.")
       :same(_) => Console.print("You haven't announced anything yet this morning.")
       :bargain(word, bargain) => {
-        reason = bargain.obstacle(heard) else return (word, bargain)
+        reason = bargain.obstacle(word, heard, offer) else return (word, bargain)
         Console.print(screens.obstacle(reason))
       }
     }
@@ -123,7 +123,8 @@ fn ask_order(word: Word, heard: Board, means: Means) -> Order {
   }
 }
 
-// Your offer is answered just before that rival's speech.
+// Your offer is answered just before that rival's speech, and a rival's is made just after theirs.
+// `deal` is the one on offer before you speak, and the one that was struck afterward.
 fn print_speeches(speakers: [Rival], board: Board, bargain: Bargain?, deal: Deal?) {
   proved require every rival in speakers { board.word(rival.seat) is not none }
 
@@ -137,6 +138,7 @@ fn print_speeches(speakers: [Rival], board: Board, bargain: Bargain?, deal: Deal
     }
 
     Console.print(screens.speech(rival, word))
+    if deal is some(offer) and offer.payer == rival.seat { Console.print(screens.offer(offer)) }
   }
 }
 
@@ -171,8 +173,9 @@ fn play_morning(edit season: Season) {
   claim if succeeds { season.mornings_played == old season.mornings_played + 1 }
 
   Console.print(screens.dawn(season))
-  print_speeches(season.speakers_before_you(), season.board, none, none)
-  (word, bargain) = ask_word(season.board, season.your_means())
+  offer = season.offer()
+  print_speeches(season.speakers_before_you(), season.board, none, offer)
+  (word, bargain) = ask_word(season.board, season.your_means(), offer)
 
   sealed = season.commit(word, bargain)
   print_speeches(season.speakers_after_you(), sealed.board, bargain, sealed.deal)

@@ -1,5 +1,6 @@
 // These tests run the real main on a simulated machine.
 import server/scenarios { CommandResult, HostProcess, becomes_true, run_command, start_command }
+import ./board { Seat }
 import ./grove
 import ./market { Landing, Weather }
 import ./referee { Referee, Trip }
@@ -265,6 +266,7 @@ test "an offer that can't be made gets a reason, and the question again" with sc
     ("4 a pay zefa 201", "a whole fee from 1 to 200"),
     ("4 a pay nobody 5", "The rivals are zefa, tiao and jaci"),
     ("4 a pay tiao 5", "Tião has already spoken."),
+    ("4 a deal pay zefa 5", "A morning has one deal at most"),
   )
 
   with_game(() => {
@@ -275,12 +277,10 @@ test "an offer that can't be made gets a reason, and the question again" with sc
 
 test "a rival who meant to go elsewhere takes any fee" with scenarios {
   with_game(() => {
-    output = second_morning("4 A PAY Z 1\n4 a pay z 1\nsame\n")
+    output = second_morning("4 A PAY Z 1\n4 a pay z 1\nsame deal\n4 a deal\nsame\n")
     expect output.contains("Dona Zefa takes your R$1.\nDona Zefa: \"3 palms for Belém,")
-    expect output.count("You can only deal as you announce") == 1
-    expect output.contains(
-      "\n\nYou paid Dona Zefa R$1 to stay away from Acará: kept.\n\n=== Morning 3"
-    )
+    expect output.count("You can only deal as you announce") == 3
+    expect ends_report(output, "You paid Dona Zefa R$1 to stay away from Acará: kept.")
     expect (earned(output, "You"), earned(output, "Dona Zefa")) == (60, 231)
     expect (third_purse(output, "You"), third_purse(output, "Dona Zefa")) == (55, 227)
   })
@@ -303,5 +303,66 @@ test "a large fee sends a rival elsewhere, and can take your purse below zero" w
     expect hers[1] != "Acará" and hers[4] == "kept"
     expect third_purse(output, "You") == -4 + earned(output, "You") - 200 < 0
     expect third_purse(output, "Dona Zefa") == -5 + earned(output, "Dona Zefa") + 200
+  })
+}
+
+// On this morning all three rivals announce Acará, as on seed 11's, and Dona Zefa makes an offer.
+fn offered_morning(input: Str) -> Text { transcript(input, "--seed 94 --mornings 1") }
+
+// A picker's final purse and fees.
+fn final_money(output: Str, name: Str) -> Text {
+  row_after(output, "season is over", name)[..2].join(" ")
+}
+
+fn ends_report(output: Str, line: Str) -> Bool { output.contains("\n\n{line}\n\n=== ") }
+
+test "you take a rival's offer by naming another landing, with \"deal\"" with scenarios {
+  with_game(() => {
+    output = offered_morning("look\n3 a deal\n3 b pay jaci 10\n3 b deal\nsame\n")
+    expect output.contains("witness.\"\nDona Zefa offers you R$30 to stay away from Acará.\nTião: ")
+    expect output.count(" offers you ") == 1
+    expect row_after(output, "What do you announce?", "Belém")[3] == "R$117"
+    expect output.contains("To take the deal, announce a landing other than Acará.")
+    expect output.contains("Jaci has already spoken.")
+    expect output.count("What do you announce?") == 4
+
+    expect (earned(output, "You"), earned(output, "Dona Zefa")) == (117, 75)
+    expect ends_report(output, "Dona Zefa paid you R$30 to stay away from Acará: kept.")
+    expect Seat.all.map(seat => final_money(output, seat.title))
+      == ["R$147 R$30", "R$45 -R$30", "R$90 R$0", "R$75 R$0"]
+  })
+}
+
+test "any other announcement declines the offer" with scenarios {
+  with_game(() => {
+    output = offered_morning("3 b\nsame\n")
+    expect not output.contains(" paid you ")
+    expect final_money(output, "You") == "R$117 R$0"
+      and final_money(output, "Dona Zefa") == "R$75 R$0"
+  })
+}
+
+test "there's no deal to take unless one was offered" with scenarios {
+  with_game(() => {
+    output = transcript("3 b deal\n3 b\nsame\n", "--seed 11 --mornings 1")
+    expect output.contains("Nobody has offered you a deal this morning.")
+    expect final_money(output, "You") == "R$117 R$0"
+      and final_money(output, "Dona Zefa") == "R$55 R$0"
+  })
+}
+
+test "the report judges your word and the deal apart" with scenarios {
+  (order, word, deal, yours, hers) = each(
+    ("3 a", "BROKEN", "BETRAYED", "R$9", "-R$65"),
+    ("3 c", "BROKEN", "kept", "R$201", "R$45"),
+    ("3 a hold 6", "kept", "kept", "-R$15", "R$105"),
+  )
+
+  with_game(() => {
+    output = offered_morning("3 b deal\n{order}\n")
+    expect row_after(output, "boat comes in", "You")[4] == word
+    expect ends_report(output, "Dona Zefa paid you R$30 to stay away from Acará: {deal}.")
+    expect final_money(output, "You") == "{yours} R$30"
+    expect final_money(output, "Dona Zefa") == "{hers} -R$30"
   })
 }

@@ -15,6 +15,9 @@ pub table Rival | seat: Seat {
 // The gain that Jaci will pass up to keep her word, as long as you keep yours.
 const jaci_loyalty = 25
 
+// What a rival offers you to stay away.
+pub const offered_fee = 30
+
 // What a rival knows that the others don't. `whim` is drawn anew each morning, from 0 to 99.
 pub data Secrets { means: Means, whim: Percent }
 
@@ -117,4 +120,22 @@ pub fn Rival.commit(self, board: Board, secrets: Secrets) -> Order {
   own = Outlook { ..outlook, aim: :purse }
   gain = own.value(best) - own.value(faithful)
   if @would_break_word(board, gain) { best } else { faithful }
+}
+
+// Whether the rival, who has just spoken, would pay you to stay away from the landing that they
+// named.
+pub fn Rival.would_offer(self, board: Board, secrets: Secrets) -> Bool {
+  proved require @has_sound_word(board, secrets)
+
+  word = board.word(@seat) else panic("a rival speaks before offering")
+  yours = board.your_expected_trip(@seat) else return false
+  if yours.landing != word.landing { return false }
+
+  order = @commit(board, secrets)
+  with_you = @outlook(board, secrets).earnings(order)
+  Landing.all.filter(landing => landing != word.landing).any(landing => {
+    without_you =
+      @outlook(board.with_word(:you, Word { ..yours, landing }), secrets).earnings(order)
+    without_you - with_you > offered_fee
+  })
 }

@@ -132,3 +132,40 @@ test "the cost of staying away, worked out by hand" {
   secrets = Secrets { ..sober, means: Means { ..sober.means, ripe: 1 } }
   expect Rival.zefa.cost_of_staying_away(board, secrets, :combu) == 2 * 110 - 2 * 84
 }
+
+// A rainy last morning. Dona Zefa has named one palm for the one rich landing, which would draw
+// your two palms as well, and the other rivals rest.
+fn rich_board(landing: Landing) -> Board {
+  var board = Board {
+    today: Day { weather: :rain, openings: [70; 3] },
+    tomorrow: none,
+    mornings_after: 0,
+    reputations: [Reputation { trust: 100 }; 4],
+    words: [none, to(landing, 1), to(:belem, 0), to(:belem, 0)],
+  }
+
+  board.today.openings[Int(landing)] = 150
+  board
+}
+
+const rained_on = Secrets { ..sober, means: Means { ..sober.means, weather: :rain } }
+
+test "a rival offers only if your naming another landing would earn them over R$30 more" {
+  // Each basket of yours that leaves adds R$4 to her two at Combu, and R$3 to them at Acará.
+  expect Rival.zefa.would_offer(rich_board(:combu), rained_on)
+  var board = rich_board(:acara)
+  stored = each(0, 1, 2)
+  board.reputations[Int(Seat.you)].stored = stored
+  expect Rival.zefa.would_offer(board, rained_on) == (2 * 3 * (4 + stored) > 30)
+}
+
+test "a rival offers nothing if you'd go elsewhere, have nothing to bring, or aren't believed" {
+  var board = rich_board(:combu)
+  match each(0..3) {
+    0 => board.today.openings[Int(Landing.belem)] = 150
+    1 => board.reputations[Int(Seat.you)].recent_climbs = [6, 6, 0, 0]
+    else => board.reputations[Int(Seat.you)].trust = 0
+  }
+
+  expect not Rival.zefa.would_offer(board, rained_on)
+}

@@ -115,6 +115,10 @@ pub fn speech(rival: Rival, word: Word) -> Text {
   "{rival.seat.title}: \"{saying}\""
 }
 
+fn terms(deal: Deal) -> Text { "{reais(deal.fee)} to stay away from {deal.landing.title}" }
+
+pub fn offer(deal: Deal) -> Text { "{deal.payer.title} offers you {terms(deal)}." }
+
 pub fn answer(rival: Rival, fee: Fee, is_taken: Bool) -> Text {
   "{rival.seat.title} {if is_taken { "takes" } else { "turns down" }} your {reais(fee)}."
 }
@@ -145,6 +149,8 @@ pub fn refusal(reason: Refusal) -> Text {
 
 pub fn obstacle(reason: Obstacle) -> Text {
   match reason {
+    :no_offer => "Nobody has offered you a deal this morning."
+    :same_landing(landing) => "To take the deal, announce a landing other than {landing.title}."
     :has_spoken(rival) => "{rival.seat.title} has already spoken. You can only pay a later speaker."
   }
 }
@@ -164,8 +170,6 @@ fn sales_row(line: Line) -> List<Text> {
     reais(line.earned),
   ]
 }
-
-fn terms(deal: Deal) -> Text { "{reais(deal.fee)} to stay away from {deal.landing.title}" }
 
 fn deal_line(outcome: Outcome) -> Text {
   deal = outcome.deal

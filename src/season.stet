@@ -7,7 +7,7 @@ import ./market { Day, Landing }
 import ./picker { Means, Order, Picker }
 import ./report { Line, Move, Report }
 import ./reputation { Percent, Word, is_recorded }
-import ./rivals { Rival, Secrets }
+import ./rivals { Rival, Secrets, offered_fee }
 
 pub type Mornings = Int where it >= 1
 
@@ -193,6 +193,28 @@ fn Season.open_morning(edit self, today: Day) {
   @board = @hear(@speakers_before_you(), @board)
 }
 
+// The board as it was when this rival had just spoken. Those before you speak in the seats' order.
+fn Season.board_after(self, rival: Rival) -> Board {
+  var words = @board.words
+  for later in Int(rival.seat) + 1..words.size { words[later] = none }
+  Board { ..@board, words }
+}
+
+fn Season.makes_offer(self, rival: Rival) -> Bool {
+  proved require @is_at_dawn()
+
+  @board.word(rival.seat) is not none and rival.would_offer(@board_after(rival), @secrets(rival))
+}
+
+// The deal that a rival offers you this morning. Only the first who would offer one does.
+pub fn Season.offer(self) -> Deal? {
+  proved require @is_at_dawn()
+
+  rival = try Rival.all.first_where(rival => @makes_offer(rival))
+  word = @board.word(rival.seat) else panic("a rival speaks before offering")
+  Deal { payer: rival.seat, taker: :you, landing: word.landing, fee: offered_fee }
+}
+
 // A rival answers your offer in their turn, once those between you have spoken.
 fn Season.takes_fee(self, rival: Rival, your_word: Word, fee: Fee) -> Bool {
   proved require @is_at_dawn()
@@ -207,6 +229,7 @@ fn Season.strike(self, your_word: Word, bargain: Bargain) -> Deal? {
   proved require @is_at_dawn()
 
   match bargain {
+    :accept => @offer()
     :pay(rival, fee) if @takes_fee(rival, your_word, fee) => Deal {
       payer: :you,
       taker: rival.seat,
@@ -219,7 +242,7 @@ fn Season.strike(self, your_word: Word, bargain: Bargain) -> Deal? {
 
 // The rivals hear your word, answer any offer of yours, finish speaking, and seal their orders.
 pub fn Season.commit(self, your_word: Word, bargain: Bargain? = none) -> Commitments {
-  proved require @is_at_dawn(), bargain?.obstacle(@board) is none
+  proved require @is_at_dawn(), bargain?.obstacle(your_word, @board, @offer()) is none
 
   // Each rival chooses an allowed order, from the public board and their own secrets alone.
   claim @allows(result)

@@ -255,6 +255,7 @@ test "the rivals can be beaten, but a simple habit doesn't walk over them" {
 const zefa_pays = Deal { payer: :zefa, taker: :you, landing: :acara, fee: 30 }
 
 // Plays the one morning of seed 11 as if Dona Zefa had paid you, once you've named 3 for Belém.
+// She makes no such offer there (see NOTES.md), so main.tests plays the same cases on another seed.
 fn paid_by_zefa(order: Order) -> (Season, Report) {
   var season = Season(11, 1), sealed = season.commit(Word { climbs: 3, landing: :belem })
   sealed.deal = zefa_pays
@@ -306,4 +307,24 @@ test "a rival takes just a fee that's more than staying away costs them in their
     expect taken.deal == Deal { payer: :you, taker: rival.seat, landing: :belem, fee }
     expect taken.board.word(rival.seat)?.landing != Landing.belem
   }
+}
+
+test "the offer comes from the first rival who would make one as they finish speaking" {
+  var season = Season(1, 80), most_willing = 0
+  while not season.is_over() {
+    var heard = Board { ..season.board, words: [none; 4] }, offers = List<Deal>()
+    for rival in season.speakers_before_you() {
+      word = season.board.word(rival.seat) else panic("they have spoken")
+      heard = heard.with_word(rival.seat, word)
+      if rival.would_offer(heard, season.secrets(rival)) {
+        offers.push(Deal { payer: rival.seat, taker: :you, landing: word.landing, fee: 30 })
+      }
+    }
+
+    expect season.offer() == offers.first()
+    most_willing = max(most_willing, offers.size)
+    _ = season.play(modest)
+  }
+
+  expect most_willing > 1
 }
