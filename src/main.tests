@@ -366,3 +366,50 @@ test "the report judges your word and the deal apart" with scenarios {
     expect final_money(output, "Dona Zefa") == "{hers} -R$30"
   })
 }
+
+// You take Jaci's fee to stay away from Acará on the first morning, name Belém, and go to
+// `landing`. Later you offer R$200 to each rival.
+fn after_jacis_fee(landing: Str) -> Text {
+  honest = "2 b\nsame\n"
+  input = "2 b deal\n2 {landing}\n{honest.repeat(2)}2 b pay jaci 200\nsame\n{honest.repeat(6)}"
+  transcript("{input}2 b pay tiao 200\nsame\n2 b pay zefa 200\nsame\n", "--seed 241")
+}
+
+test "a rival whom you betray never deals again, but the other two do" with scenarios {
+  with_game(() => {
+    output = after_jacis_fee("acara")
+    expect ends_report(output, "Jaci paid you R$30 to stay away from Acará: BETRAYED.")
+    expect row_after(output, "Morning 2", "You")[1] == "35%"
+    mornings = output.split_text("=== Morning ").list()
+    expect mornings.size == 13 and not mornings[1].contains("won't deal")
+    for morning in mornings[2..] {
+      expect morning.contains("\nJaci won't deal with you again.\n") and morning.count("won't") == 1
+      expect not morning.contains("Jaci offers")
+    }
+
+    expect output.contains("Jaci turns down your R$200.")
+    for name in ["Dona Zefa", "Tião"] {
+      expect output.contains("{name} offers you") and output.contains("{name} takes your R$200.")
+    }
+  })
+}
+
+test "a rival whose deal you keep goes on dealing, though you broke your word" with scenarios {
+  with_game(() => {
+    output = after_jacis_fee("combu")
+    expect row_after(output, "Morning 2", "You")[1] == "35%"
+    expect not output.contains("won't deal with you again.\n")
+    expect output.count("Jaci offers you") > 1 and output.contains("Jaci takes your R$200.")
+  })
+}
+
+test "Tião can take your fee, betray you and keep the money" with scenarios {
+  with_game(() => {
+    output =
+      transcript("2 b\nsame\n".repeat(2) + "2 b pay tiao 45\nsame\n", "--seed 22 --mornings 3")
+    expect output.contains("witness.\"\nTião takes your R$45.\nTião: \"2 palms for Acará!")
+    expect ends_report(output, "You paid Tião R$45 to stay away from Belém: BETRAYED.")
+    expect final_money(output, "Tião") == "R${226 + 174 + 45} R$45"
+    expect final_money(output, "You") == "R${248 + 142 - 45} -R$45"
+  })
+}

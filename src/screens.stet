@@ -83,6 +83,10 @@ pub fn dawn(season: Season) -> Text {
   ]
 
   if ripening(yours, morning, season.board.mornings_after) is some(line) { parts.push(line) }
+  for rival in Rival.all {
+    if season.has_grudge(rival) { parts.push("{rival.seat.title} won't deal with you again.") }
+  }
+
   if season.board.tomorrow is none {
     parts.push("This is the last boat. Fruit held back now earns nothing.")
   }
@@ -93,7 +97,7 @@ pub fn dawn(season: Season) -> Text {
 // Dawn gives away nothing of the rivals' groves, whims or luck: two seasons that agree on what's
 // public, and on what's yours, show the same screen.
 pub proof fn dawn_keeps_secrets(one: Season, other: Season) {
-  require one.board == other.board, one.purses == other.purses
+  require one.board == other.board, one.purses == other.purses, one.grudges == other.grudges
   require one.mornings == other.mornings, one.mornings_played == other.mornings_played
   require one.your_grove() == other.your_grove()
 

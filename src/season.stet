@@ -20,6 +20,9 @@ pub type Season {
   // The fees that each picker has received, less those that they have paid. The purses include
   // them.
   pub readonly fees: [Int; 4] = [0; 4],
+  // Each seat whose fee you took and then betrayed. It's kept off the board, and so out of
+  // forecasts.
+  pub readonly grudges: [Bool; 4] = [false; 4],
   // A rival's grove never leaves this module, so that no screen can show it.
   pickers: [Picker; 4],
   whims: [Percent; 4] = [0; 4],
@@ -84,6 +87,9 @@ pub fn Season.is_over(self) -> Bool { @mornings_played >= @mornings }
 fn Season.picker(self, seat: Seat) -> Picker { @pickers[Int(seat)] }
 
 pub fn Season.purse(self, seat: Seat) -> Int { @purses[Int(seat)] }
+
+// A rival whom you have betrayed makes and accepts no more offers.
+pub fn Season.has_grudge(self, rival: Rival) -> Bool { @grudges[Int(rival.seat)] }
 
 fn Season.means(self, seat: Seat) -> Means {
   // Other claims are stated in terms of these means, so this one says what they are.
@@ -203,7 +209,8 @@ fn Season.board_after(self, rival: Rival) -> Board {
 fn Season.makes_offer(self, rival: Rival) -> Bool {
   proved require @is_at_dawn()
 
-  @board.word(rival.seat) is not none and rival.would_offer(@board_after(rival), @secrets(rival))
+  if @has_grudge(rival) or @board.word(rival.seat) is none { return false }
+  rival.would_offer(@board_after(rival), @secrets(rival))
 }
 
 // The deal that a rival offers you this morning. Only the first who would offer one does.
@@ -219,6 +226,7 @@ pub fn Season.offer(self) -> Deal? {
 fn Season.takes_fee(self, rival: Rival, your_word: Word, fee: Fee) -> Bool {
   proved require @is_at_dawn()
 
+  if @has_grudge(rival) { return false }
   between = @speakers_after_you().filter(other => Int(other) < Int(rival))
   heard = @hear(between, @board.with_word(:you, your_word))
   fee > rival.cost_of_staying_away(heard, @secrets(rival), your_word.landing)
@@ -317,6 +325,9 @@ fn Season.record(edit self, report: Report) {
   if report.outcome is some(outcome) {
     @add_fee(outcome.deal.payer, -outcome.deal.fee)
     @add_fee(outcome.deal.taker, outcome.deal.fee)
+    if outcome.is_betrayed and outcome.deal.taker is :you {
+      @grudges[Int(outcome.deal.payer)] = true
+    }
   }
 }
 

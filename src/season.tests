@@ -328,3 +328,21 @@ test "the offer comes from the first rival who would make one as they finish spe
 
   expect most_willing > 1
 }
+
+test "a rival with a grudge leaves the offer to the next who would make one" {
+  var season = Season(1, 80), was_passed_on = false
+  while not season.is_over() {
+    if season.offer() is some(offer) {
+      var soured = copy season
+      soured.grudges[Int(offer.payer)] = true
+      if soured.offer() is some(next) {
+        expect Int(next.payer) > Int(offer.payer)
+        was_passed_on = true
+      }
+    }
+
+    _ = season.play(modest)
+  }
+
+  expect was_passed_on
+}
