@@ -6,6 +6,8 @@ they'll supply. Anyone may lie. The rivals then commit, and you choose for real.
   3 belem          Climb 3 palms, and sell at Belém. "3 b" will do.
   3 belem hold 2   The same, but keep 2 baskets at home for tomorrow.
   same             Do just what you announced. "same hold 2" works too.
+  3 belem deal     Announce that, and take the fee that a rival has offered.
+  4 b pay jaci 30  Announce 4 palms for Belém, and offer Jaci R$30 to stay away.
   look             See what you would earn, from the words heard so far.
   help, quit
 
@@ -20,3 +22,9 @@ they'll supply. Anyone may lie. The rivals then commit, and you choose for real.
 - Breaking your word halves their trust. Holding baskets back doesn't break it.
 - Dona Zefa has never told a lie. Tião lies often. Jaci lies when it pays well,
   and more readily if you broke your word the morning before.
+- In a deal, one picker pays a later speaker to deliver nothing to the landing
+  that the payer announced. Whoever takes the fee must announce another landing.
+  A rival may offer you R$30, or you can offer zefa, tiao or jaci R$1 to R$200,
+  which they take if it's more than staying away costs them. One deal a morning.
+- The fee moves when the boat arrives, even if the taker delivers there after
+  all. That's betrayal, and a rival whom you betray never deals with you again.

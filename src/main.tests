@@ -1,6 +1,7 @@
 // These tests run the real main on a simulated machine.
 import server/scenarios { CommandResult, HostProcess, becomes_true, run_command, start_command }
 import ./board { Seat }
+import ./deals { Fee }
 import ./grove
 import ./market { Landing, Weather }
 import ./referee { Referee, Trip }
@@ -182,6 +183,16 @@ test "the rules give the numbers that the game is played by" {
   expect rules_say("at its landing by R${drops[0]} to R${drops[2]},")
   expect rules_say("other two by R${market.drop_elsewhere}, down to R${market.floor_price}.")
   expect rules_say("at {market.day_old_percent}% of the fresh price")
+  expect rules_say("may offer you R${rivals.offered_fee},")
+
+  fees = List.filled_by(1000, fee => fee).filter(fee => Fee.of(fee) is not none)
+  expect rules_say("R${fees[0]} to R${fees[fees.size - 1]},")
+}
+
+test "the rules show each command, in a form that the game accepts" {
+  command = each("3 belem deal", "4 b pay jaci 30", "look")
+  expect help_text.contains("\n  {command}  ")
+  _ = commands.parse(command)
 }
 
 // The words and numbers of the first line that starts with `label` and comes after `heading`.
