@@ -100,19 +100,30 @@ fn reply(game: HostProcess, line: Str, ending: Str) -> Text {
 type Hold = Int where 0 <= it <= 24
 
 // A morning's play, which is cut down to what the screen says that you can do.
-data Turn { word: Word, deed: Word?, hold: Hold }
+data Turn {
+  word: Word,
+  deed: Word?,
+  hold: Hold,
+  would_take: Bool = false,
+  // The rival to whom you'd offer `fee`.
+  rival: Rival = :zefa,
+  fee: Fee? = none,
+}
 
 fn trip_of(word: Word) -> Trip { Trip { climbs: word.climbs, landing: Int(word.landing) } }
 
 // Plays a season as a person would, one line at a time, while the referee checks every screen.
-fn play_refereed(seed: Int, turns: [Turn]) {
+// Returns all that the game printed.
+fn play_refereed(seed: Int, turns: [Turn]) -> Text {
   game = start_command("--seed {seed} --mornings {turns.size}")
   expect becomes_true(1s, () => game.stdout().contains("What do you announce?"))
   var referee = Referee(turns.size), screen = game.stdout()
   for at, turn in turns {
     referee.check_dawn(screen)
     word = trip_of(turn.word)
-    referee.check_words(screen + reply(game, word.text(), "What do you really do?"), word)
+    said =
+      referee.announce(word, turn.would_take, Int(turn.rival.seat), turn.fee.map(fee => Int(fee)))
+    referee.check_words(screen + reply(game, said, "What do you really do?"), word)
 
     var deed = trip_of(turn.deed else turn.word)
     deed.climbs = min(deed.climbs, referee.most_climbs())
@@ -126,11 +137,12 @@ fn play_refereed(seed: Int, turns: [Turn]) {
 
   referee.check_ending(screen)
   expect game.wait_for_exit(1s) == 0
+  game.stdout()
 }
 
 test "a referee who reads only the screen agrees with a whole season" (seed: u8, turns: [Turn; 6])
     with scenarios {
-  with_game(() => play_refereed(seed, turns))
+  with_game(() => { _ = play_refereed(seed, turns) })
 }
 
 test "the referee agrees with a long season of every kind of weather" with scenarios {
@@ -140,7 +152,29 @@ test "the referee agrees with a long season of every kind of weather" with scena
     hold: at % 6,
   })
 
-  with_game(() => play_refereed(1, turns))
+  with_game(() => { _ = play_refereed(1, turns) })
+}
+
+test "the referee agrees with a long season of every kind of deal" with scenarios {
+  turns = List.filled_by(60, at => Turn {
+    word: Word { climbs: 2, landing: Landing.all[at % 3] },
+    deed: if at % 5 == 4 { Word { climbs: 2, landing: Landing.all[(at + 1) % 3] } } else { none },
+    hold: 0,
+    would_take: true,
+    rival: Rival.all[at / 4 % 3],
+    fee: 1 + at * at % 60,
+  })
+
+  with_game(() => {
+    lines = play_refereed(4, turns).lines()
+    for payer in [" paid you ", "You paid "] {
+      for verdict in [": kept.", ": BETRAYED."] {
+        expect lines.any(line => line.contains(payer) and line.ends_with(verdict))
+      }
+    }
+
+    expect lines.any(line => line.contains(" turns down your "))
+  })
 }
 
 test "Dona Zefa doesn't promise to deliver baskets that she then lets spoil" with scenarios {

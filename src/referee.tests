@@ -8,6 +8,8 @@ const drops = [4, 3, 5]
 // What the reports so far say of one picker. The latest climbs come first.
 type Account {
   purse: Int = 0,
+  fees: Int = 0,
+  has_grudge: Bool = false,
   trust: Int = 70,
   words_kept: Int = 0,
   climbs: List<Int> = [0, 0, 0, 0],
@@ -27,6 +29,11 @@ pub data Trip { climbs: Int, landing: Int }
 
 pub fn Trip.text(self) -> Text { "{@climbs} {landings[@landing]}" }
 
+// A fee that's offered for staying away. `payer` and `taker` are positions in `names`.
+data Terms { payer: Int, taker: Int, landing: Int, fee: Int }
+
+fn Terms.text(self) -> Text { "{money(@fee)} to stay away from {landings[@landing]}" }
+
 pub type Referee {
   mornings: Int,
   morning: Int = 0,
@@ -36,6 +43,10 @@ pub type Referee {
   tomorrow: List<Text> = [],
   your_ripe: Int = 12,
   words: List<Trip> = [],
+  // This morning's offer from a rival, your own offer, and whichever of them was accepted.
+  offer: Terms? = none,
+  bid: Terms? = none,
+  deal: Terms? = none,
 }
 
 pub fn Referee.new(mornings: Int) -> Referee { Referee { mornings } }
@@ -127,6 +138,52 @@ pub fn Referee.check_dawn(edit self, screen: Str) {
   speakers =
     screen.lines().filter_map(line => names.find_where(name => line.starts_with("{name}: ")))
   expect speakers == [1, 2, 3][(@morning - 1) % 4..]
+  @check_offer(screen.lines())
+}
+
+// A betrayed rival says so at each dawn. One of the others may make an offer after their speech.
+fn Referee.check_offer(edit self, lines: [Str]) {
+  @offer = none
+  for seat in 1..4 {
+    has_grudge = @accounts[seat].has_grudge
+    expect lines.has("{names[seat]} won't deal with you again.") == has_grudge
+    at = lines.find_where(line => line.starts_with("{names[seat]} offers ")) else continue
+    expect not has_grudge and @offer is none and lines[at - 1].starts_with("{names[seat]}: ")
+    offer = Terms { payer: seat, taker: 0, landing: word_in(lines[at - 1]).landing, fee: 30 }
+    expect lines[at] == "{names[seat]} offers you {offer.text()}."
+    @offer = offer
+  }
+}
+
+// Returns the line that announces `word`. If the rules allow, it takes a rival's offer when
+// `would_take` is true, or else offers `fee` to the rival in `seat`.
+pub fn Referee.announce(edit self, word: Trip, would_take: Bool, seat: Int, fee: Int?) -> Text {
+  @bid = none
+  @deal = none
+  if would_take and @offer is some(offer) and offer.landing != word.landing {
+    @deal = offer
+    return "{word.text()} deal"
+  }
+
+  if fee is some(amount) and seat <= (@morning - 1) % 4 {
+    @bid = Terms { payer: 0, taker: seat, landing: word.landing, fee: amount }
+    return "{word.text()} pay {names[seat].trim_prefix("Dona ")} {amount}"
+  }
+
+  word.text()
+}
+
+// Your offer is answered once, just before that rival's speech, and a taker names another landing.
+fn Referee.check_answer(edit self, lines: [Str]) {
+  expect lines.count(line => line.contains(" your R$")) == if @bid is none { 0 } else { 1 }
+  bid = @bid else return
+  name = names[bid.taker]
+  speech = lines.find_where(line => line.starts_with("{name}: ")) else panic("{name} spoke")
+  if lines[speech - 1] == "{name} turns down your {money(bid.fee)}." { return }
+
+  expect lines[speech - 1] == "{name} takes your {money(bid.fee)}."
+  expect not @accounts[bid.taker].has_grudge and @words[bid.taker].landing != bid.landing
+  @deal = bid
 }
 
 // `screen` is all that a morning prints before it asks for your real choice.
@@ -141,6 +198,7 @@ pub fn Referee.check_words(edit self, screen: Str, your_word: Trip) {
     promised[word.landing] += 2 * word.climbs + @accounts[seat].stored
   }
 
+  @check_answer(screen.lines())
   for landing, title in landings {
     expect row(screen, title) == List.filled_by(@most_climbs() + 1, climbs => {
       var landed = copy promised
@@ -194,6 +252,23 @@ fn Referee.check_sale(edit self, seat: Int, cells: [Text], landed: [Int]) {
   expect account.climbs[..3].sum() <= 12
 }
 
+// The report ends with the deal, if one was struck. `rows` has each picker's row of the report.
+fn Referee.check_deal(edit self, screen: Str, rows: [List<Text>]) {
+  expect screen.contains(" paid ") == (@deal is not none)
+  deal = @deal else return
+  is_betrayed = rows[deal.taker][1].ends_with(landings[deal.landing])
+  taker = if deal.taker == 0 { "you" } else { names[deal.taker] }
+  verdict = if is_betrayed { "BETRAYED" } else { "kept" }
+  expect screen.ends_with("\n{names[deal.payer]} paid {taker} {deal.text()}: {verdict}.\n")
+  if is_betrayed { expect rows[deal.taker][2] == "BROKEN" }
+  if is_betrayed and deal.taker == 0 { @accounts[deal.payer].has_grudge = true }
+
+  for (seat, amount) in [(deal.payer, -deal.fee), (deal.taker, deal.fee)] {
+    @accounts[seat].purse += amount
+    @accounts[seat].fees += amount
+  }
+}
+
 // `dawn` is this morning's, which told you when your bare palms would ripen.
 pub fn Referee.check_report(edit self, screen: Str, dawn: Str, your_deed: Trip, your_hold: Int) {
   rows = names.map(name => row(screen, name))
@@ -208,6 +283,7 @@ pub fn Referee.check_report(edit self, screen: Str, dawn: Str, your_deed: Trip, 
   expect row(screen, "Fresh price") == prices.map(price => money(price))
   expect row(screen, "Day-old price") == prices.map(price => money(price * 3 / 4))
   for seat, cells in rows { @check_sale(seat, cells, landed) }
+  @check_deal(screen, rows)
 
   @your_ripe -= your_deed.climbs
   for count in 1..=12 {
@@ -221,7 +297,7 @@ pub fn Referee.check_ending(self, screen: Str) {
   for seat, account in @accounts {
     baskets = [2 * account.climbs.sum(), account.sold, account.stored, account.spoiled]
     expect row(screen, names[seat])
-      == [money(account.purse), money(0), "{account.words_kept} of {@mornings}"]
+      == [money(account.purse), money(account.fees), "{account.words_kept} of {@mornings}"]
         + baskets.map(count => "{count}")
   }
 
