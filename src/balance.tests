@@ -52,3 +52,19 @@ test "the best of a kind has the most wins, and the fewest palms on a tie" {
 
   expect best_of(:listener, tallies) == tallies[2]
 }
+
+test "a listener who takes a fee names the better of the other two landings" {
+  expect listener.word(silent_board([88, 130, 110]), full_grove, Landing.belem).landing == :combu
+  expect listener.word(silent_board([98, 130, 106]), full_grove, Landing.belem).landing == :acara
+}
+
+test "the cheat always betrays a deal, and the chancer only if the table shows more for it" {
+  // Eight baskets fetch R$66 each at Belém, and at Acará if it opens at R$98.
+  (dealing, opening) = (each(Dealing.taker, Dealing.cheat, Dealing.chancer), each(97, 98, 99))
+  (player, board) = (Player { ..listener, dealing }, silent_board([opening, 90, 88]))
+  word = Word { climbs: 4, landing: :belem }
+  betrays = dealing is :cheat or (dealing is :chancer and opening > 98)
+  expect player.order(board, full_grove, word, Landing.acara)
+    == Order { climbs: 4, landing: if betrays { :acara } else { :belem } }
+  expect player.order(board, full_grove, word, none) == Order { climbs: 4, landing: :belem }
+}

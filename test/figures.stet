@@ -1,5 +1,6 @@
-// Holds the simple players' wins against the figures in NOTES.md, for the scripts named wins.stet.
-import /src/balance { Player, Tally }
+// Holds the simple players' wins against the figures in NOTES.md, for the scripts that measure
+// them.
+import /src/balance { Dealing, Player, Tally }
 import /src/board { Seat }
 import /src/rivals { Rival }
 
@@ -21,6 +22,14 @@ fn measure(players: [Player], first_seed: Int) -> (Tally, Tally) {
   (habit, listener)
 }
 
+fn report(figures: [(Text, Bool)]) -> u8 {
+  for (figure, is_met) in figures {
+    Console.print("{if is_met { "Met" } else { "MISSED" }}: {figure}")
+  }
+
+  if figures.all(((_, is_met)) => is_met) { 0 } else { 1 }
+}
+
 // Returns the exit code, which is 1 if a figure is missed.
 pub fn check(players: [Player]) -> u8 {
   (habit, listener) = measure(players, 0)
@@ -37,9 +46,27 @@ pub fn check(players: [Player]) -> u8 {
     ),
   ]
 
-  for (figure, is_met) in figures {
-    Console.print("{if is_met { "Met" } else { "MISSED" }}: {figure}")
-  }
+  report(figures)
+}
 
-  if figures.all(((_, is_met)) => is_met) { 0 } else { 1 }
+fn measure_dealing(dealing: Dealing) -> Tally {
+  tally = Player { kind: :listener, palms: 4, dealing }.tally(0, seasons)
+  Console.print("{dealing.name}: {tally.wins_of(:you)} wins, {tally.deals} deals")
+  tally
+}
+
+// The same, for the listener with four palms and the three players who take every offer.
+pub fn check_deals() -> u8 {
+  listener = measure_dealing(:decliner).wins_of(:you)
+  taken = measure_dealing(:taker)
+  taker = taken.wins_of(:you)
+  chancer = measure_dealing(:chancer).wins_of(:you)
+  cheat = measure_dealing(:cheat).wins_of(:you)
+  report([
+    ("the listener wins 169", listener == 169),
+    ("the taker gets from 600 to 2,000 offers", 600 <= taken.deals <= 2000),
+    ("the taker wins more than the listener", taker > listener),
+    ("the chancer wins more than the taker, and at most 260", taker < chancer <= 260),
+    ("the cheat wins fewer than the taker", cheat < taker),
+  ])
 }
