@@ -58,7 +58,7 @@ fn Player.play(self, seed: Int) -> Ending {
   var season = Season(seed, 12), deals = 0
   while not season.is_over() {
     means = season.your_means()
-    barred = if @dealing is :decliner { none } else { season.offer()?.landing }
+    barred = if @dealing is :decliner { none } else { season.offer?.landing }
     word = @word(season.board, means, barred)
     sealed = season.commit(word, barred.map(_ => Bargain.accept))
     if sealed.deal is not none { deals += 1 }

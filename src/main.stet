@@ -163,6 +163,9 @@ fn play_morning(edit season: Season) {
     }
   }
 
+  // The rivals are given just the bargain that you typed.
+  claim before Season.commit(_, _, bargain) { last ask_word returned said and said.1 == bargain }
+
   // The morning is settled once, with the word and the order that you gave.
   claim before ask_order(word, _) { last ask_word returned said and said.0 == word }
   claim before Season.settle(_, sealed, _) {
@@ -173,9 +176,8 @@ fn play_morning(edit season: Season) {
   claim if succeeds { season.mornings_played == old season.mornings_played + 1 }
 
   Console.print(screens.dawn(season))
-  offer = season.offer()
-  print_speeches(season.speakers_before_you(), season.board, none, offer)
-  (word, bargain) = ask_word(season.board, season.your_means(), offer)
+  print_speeches(season.speakers_before_you(), season.board, none, season.offer)
+  (word, bargain) = ask_word(season.board, season.your_means(), season.offer)
 
   sealed = season.commit(word, bargain)
   print_speeches(season.speakers_after_you(), sealed.board, bargain, sealed.deal)

@@ -16,6 +16,8 @@ pub type Season {
   pub readonly mornings_played: Size = 0,
   // It has the words of those who speak before you this morning.
   pub readonly board: Board,
+  // The deal that one of those speakers offers you.
+  pub readonly offer: Deal? = none,
   pub readonly purses: [Int; 4] = [0; 4],
   // The fees that each picker has received, less those that they have paid. The purses include
   // them.
@@ -50,7 +52,19 @@ pub spec fn Season.is_at_dawn(self) -> Bool {
     (@board.word(seat) is not none) == (Int(seat) > @mornings_played % 4)
   }
 
-  (@board.tomorrow is none) == is_last and spoke_in_turn and @has_sound_words(@board)
+  (@board.tomorrow is none) == is_last
+    and spoke_in_turn
+    and @has_sound_words(@board)
+    and (if @offer is some(offer) { @is_sound_offer(offer) } else { true })
+}
+
+// An offer is R$30 for you to stay away from the landing that an earlier speaker named, and never
+// comes from a rival whom you have betrayed.
+spec fn Season.is_sound_offer(self, offer: Deal) -> Bool {
+  offer.taker is :you
+    and offer.fee == 30
+    and @board.word(offer.payer)?.landing == offer.landing
+    and not @grudges[Int(offer.payer)]
 }
 
 spec fn Season.has_sound_words(self, board: Board) -> Bool {
@@ -186,6 +200,34 @@ fn Season.hear(self, speakers: [Rival], take board: Board, deal: Deal? = none) -
   board
 }
 
+// The board as it was when this rival had just spoken. Those before you speak in the seats' order.
+fn Season.board_after(self, rival: Rival) -> Board {
+  var words = @board.words
+  for later in Int(rival.seat) + 1..words.size { words[later] = none }
+  Board { ..@board, words }
+}
+
+// Only the first rival who would offer you a deal does so.
+fn Season.first_offer(self) -> Deal? {
+  proved require @has_sound_words(@board)
+
+  claim if result is some(offer) { @is_sound_offer(offer) }
+
+  // A rival offers from the public board and their own secrets.
+  claim before Rival.would_offer(rival, heard, secrets) {
+    heard == Board { ..@board, words: heard.words } and secrets == @secrets(rival)
+  }
+
+  for rival in Rival.all {
+    word = @board.word(rival.seat) else continue
+    if not @has_grudge(rival) and rival.would_offer(@board_after(rival), @secrets(rival)) {
+      return Deal { payer: rival.seat, taker: :you, landing: word.landing, fee: offered_fee }
+    }
+  }
+
+  none
+}
+
 fn Season.open_morning(edit self, today: Day) {
   claim @is_at_dawn()
   claim @board.today == today and @board.reputations == old @board.reputations
@@ -197,34 +239,19 @@ fn Season.open_morning(edit self, today: Day) {
 
   // The rivals' means depend on the weather, so today's board has to be in place first.
   @board = @hear(@speakers_before_you(), @board)
-}
-
-// The board as it was when this rival had just spoken. Those before you speak in the seats' order.
-fn Season.board_after(self, rival: Rival) -> Board {
-  var words = @board.words
-  for later in Int(rival.seat) + 1..words.size { words[later] = none }
-  Board { ..@board, words }
-}
-
-fn Season.makes_offer(self, rival: Rival) -> Bool {
-  proved require @is_at_dawn()
-
-  if @has_grudge(rival) or @board.word(rival.seat) is none { return false }
-  rival.would_offer(@board_after(rival), @secrets(rival))
-}
-
-// The deal that a rival offers you this morning. Only the first who would offer one does.
-pub fn Season.offer(self) -> Deal? {
-  proved require @is_at_dawn()
-
-  rival = try Rival.all.first_where(rival => @makes_offer(rival))
-  word = @board.word(rival.seat) else panic("a rival speaks before offering")
-  Deal { payer: rival.seat, taker: :you, landing: word.landing, fee: offered_fee }
+  @offer = @first_offer()
 }
 
 // A rival answers your offer in their turn, once those between you have spoken.
 fn Season.takes_fee(self, rival: Rival, your_word: Word, fee: Fee) -> Bool {
   proved require @is_at_dawn()
+
+  // A rival answers from the public board and their own secrets, about the landing that you named.
+  claim before Rival.cost_of_staying_away(taker, heard, secrets, landing) {
+    heard == Board { ..@board, words: heard.words }
+      and secrets == @secrets(taker)
+      and landing == your_word.landing
+  }
 
   if @has_grudge(rival) { return false }
   between = @speakers_after_you().filter(other => Int(other) < Int(rival))
@@ -237,7 +264,7 @@ fn Season.strike(self, your_word: Word, bargain: Bargain) -> Deal? {
   proved require @is_at_dawn()
 
   match bargain {
-    :accept => @offer()
+    :accept => @offer
     :pay(rival, fee) if @takes_fee(rival, your_word, fee) => Deal {
       payer: :you,
       taker: rival.seat,
@@ -248,9 +275,16 @@ fn Season.strike(self, your_word: Word, bargain: Bargain) -> Deal? {
   }
 }
 
+// The payer has named the deal's landing, and the taker has named another.
+pub spec fn Commitments.words_fit_deal(self) -> Bool {
+  deal = @deal else return true
+  @board.word(deal.payer)?.landing == deal.landing
+    and @board.word(deal.taker)?.landing != deal.landing
+}
+
 // The rivals hear your word, answer any offer of yours, finish speaking, and seal their orders.
 pub fn Season.commit(self, your_word: Word, bargain: Bargain? = none) -> Commitments {
-  proved require @is_at_dawn(), bargain?.obstacle(your_word, @board, @offer()) is none
+  proved require @is_at_dawn(), bargain?.obstacle(your_word, @board, @offer) is none
 
   // Each rival chooses an allowed order, from the public board and their own secrets alone.
   claim @allows(result)
@@ -264,6 +298,35 @@ pub fn Season.commit(self, your_word: Word, bargain: Bargain? = none) -> Commitm
   claim every seat: Seat { result.board.word(seat) is not none }
   claim every seat: Seat {
     if @board.word(seat) is some(heard) { result.board.word(seat) == heard }
+  }
+
+  // A deal is struck just when both sides agree, on the very terms that were offered.
+  claim match bargain {
+    none => result.deal is none
+    some(:accept) => result.deal is not none and result.deal == @offer
+    some(:pay(rival, fee)) => if Season.takes_fee(rival: rival, fee: fee) returned true {
+      result.deal == Deal { payer: :you, taker: rival.seat, landing: your_word.landing, fee }
+    } else {
+      result.deal is none
+    }
+  }
+
+  claim result.words_fit_deal()
+
+  // Without a deal, whatever was offered has no say in anyone's word, and so in anyone's order.
+  claim if result.deal is none {
+    result.board == @hear(@speakers_after_you(), @board.with_word(:you, your_word), none)
+  }
+
+  // A rival whom you have betrayed is in no deal, and Dona Zefa never betrays one.
+  claim if result.deal is some(deal) {
+    every rival: Rival {
+      if rival.seat == deal.payer or rival.seat == deal.taker { not @grudges[Int(rival.seat)] }
+    }
+  }
+
+  claim if result.deal is some(deal) and deal.taker is :zefa {
+    result.orders[Int(Rival.zefa)].landing != deal.landing
   }
 
   deal = if bargain is some(asked) { @strike(your_word, asked) } else { none }
@@ -286,6 +349,11 @@ fn Season.work(edit self, seat: Seat, spoken: Board, order: Order) -> Move {
 spec fn fee_for(seat: Seat, report: Report) -> Int {
   deal = report.outcome?.deal else return 0
   (if seat == deal.taker { deal.fee } else { 0 }) - (if seat == deal.payer { deal.fee } else { 0 })
+}
+
+spec fn is_betrayed_by_you(seat: Seat, report: Report) -> Bool {
+  outcome = report.outcome else return false
+  outcome.is_betrayed and outcome.deal.payer == seat and outcome.deal.taker is :you
 }
 
 // The purse changes by just what the report shows. The river remembers what the picker really did,
@@ -316,6 +384,10 @@ fn Season.record(edit self, report: Report) {
     has_recorded(old self, self, report.lines[Int(seat)], fee_for(seat, report))
   }
 
+  claim every seat: Seat {
+    @grudges[Int(seat)] == ((old @grudges)[Int(seat)] or is_betrayed_by_you(seat, report))
+  }
+
   for line in report.lines {
     move = line.move
     @purses[Int(move.seat)] += line.earned
@@ -336,6 +408,7 @@ pub fn Season.settle(edit self, take sealed: Commitments, your_order: Order) -> 
   require not @is_over(), @means(:you).refusal(your_order) is none
   proved require @is_at_dawn(), @means(:you).allows(your_order), @allows(sealed)
   proved require every seat: Seat { sealed.board.word(seat) is not none }
+  proved require sealed.words_fit_deal()
 
   // Whatever you choose, each rival does just what they committed to.
   claim result.lines.size == 4
@@ -384,6 +457,16 @@ pub fn Season.settle(edit self, take sealed: Commitments, your_order: Order) -> 
   // The deal in the report is the one that was struck, and it neither makes nor loses money.
   claim result.outcome?.deal == old sealed.deal
   claim @purses.sum() == (old @purses).sum() + result.lines.sum(line => line.earned)
+
+  // A betrayal is a broken word too.
+  claim if result.outcome is some(outcome) and outcome.is_betrayed {
+    not result.lines[Int(outcome.deal.taker)].kept_word
+  }
+
+  // Only your betrayal starts a grudge, and none is ever dropped.
+  claim every seat: Seat {
+    @grudges[Int(seat)] == ((old @grudges)[Int(seat)] or is_betrayed_by_you(seat, result))
+  }
 
   // The forecast comes true.
   claim if (old @board.tomorrow) is some(forecast) { @board.today == forecast }

@@ -321,7 +321,7 @@ test "the offer comes from the first rival who would make one as they finish spe
       }
     }
 
-    expect season.offer() == offers.first()
+    expect season.offer == offers.first()
     most_willing = max(most_willing, offers.size)
     _ = season.play(modest)
   }
@@ -332,10 +332,10 @@ test "the offer comes from the first rival who would make one as they finish spe
 test "a rival with a grudge leaves the offer to the next who would make one" {
   var season = Season(1, 80), was_passed_on = false
   while not season.is_over() {
-    if season.offer() is some(offer) {
+    if season.offer is some(offer) {
       var soured = copy season
       soured.grudges[Int(offer.payer)] = true
-      if soured.offer() is some(next) {
+      if soured.first_offer() is some(next) {
         expect Int(next.payer) > Int(offer.payer)
         was_passed_on = true
       }
@@ -345,4 +345,26 @@ test "a rival with a grudge leaves the offer to the next who would make one" {
   }
 
   expect was_passed_on
+}
+
+test "offers and answers are the same, however bare your grove" {
+  var one = Season(each(35, 241), 12), rng = random.new(1), offers = 0
+  while not one.is_over() {
+    var other = copy one
+    edit yours = other.pickers[Int(Seat.you)]
+    yours = Picker.new()
+    for _ in 0..2 {
+      _ = yours.work(Order { climbs: 6, landing: :belem }, :fair, edit rng)
+    }
+
+    expect other.first_offer() == one.offer
+    if one.offer is not none { offers += 1 }
+    for rival in one.speakers_after_you() {
+      expect other.takes_fee(rival, modest.word, 10) == one.takes_fee(rival, modest.word, 10)
+    }
+
+    _ = one.play(modest)
+  }
+
+  expect offers > 0
 }
