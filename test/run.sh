@@ -12,6 +12,15 @@ awk 'BEGIN { for (i = 0; i < 1000; i++) print "6 a\n1 b hold " i % 4 % 3 }' > mo
 expect_text out 'The season is over'
 tail -n 6 out | awk '/ of 1000 / && $(NF-3) == $(NF-2) + $(NF-1) + $NF { n++ } END { exit n != 4 }'
 
+# So does a long season of deals, whose fees add up to nothing. Each morning, the first
+# announcement that's allowed is the one that's made.
+awk 'BEGIN { for (i = 0; i < 1000; i++) print "look\n2 b deal\n2 b pay z 40\n2 b\nsame" }' > moves
+"$PROGRAM" --seed 7 --mornings 1000 < moves > out
+expect_text out 'paid you R$30'
+expect_text out 'You paid Dona Zefa R$40'
+tail -n 6 out | tr -d 'R$,' | awk '/ of 1000 / { n++; fees += $(NF-7); if ($(NF-7) != 0) dealers++ }
+  END { exit n != 4 || dealers < 2 || fees != 0 }'
+
 # Bytes that aren't text, and a huge line, are just mistakes.
 { printf '\377\376\n'; head -c 5000000 /dev/zero | tr '\0' 9; printf ' b\n1 b\nsame\n'; } > moves
 "$PROGRAM" --seed -9223372036854775808 --mornings 1 < moves > out
