@@ -51,8 +51,7 @@ fn Rival.best_plan(self, board: Board, secrets: Secrets, barred: Landing?) -> Pl
   plans.max_by(plan => plan.value) else panic("there are landings")
 }
 
-// What the rival would give up by naming a landing other than this one, if it's their turn to
-// speak.
+// What the rival, whose turn it is to speak, would give up by naming any landing but this one.
 pub fn Rival.cost_of_staying_away(self, board: Board, secrets: Secrets, landing: Landing) -> Int {
   @best_plan(board, secrets, none).value - @best_plan(board, secrets, landing).value
 }
@@ -122,8 +121,7 @@ pub fn Rival.commit(self, board: Board, secrets: Secrets) -> Order {
   if @would_break_word(board, gain) { best } else { faithful }
 }
 
-// Whether the rival, who has just spoken, would pay you to stay away from the landing that they
-// named.
+// Whether the rival, who has just spoken, would pay you to stay away from their landing.
 pub fn Rival.would_offer(self, board: Board, secrets: Secrets) -> Bool {
   proved require @has_sound_word(board, secrets)
 

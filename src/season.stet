@@ -19,11 +19,9 @@ pub type Season {
   // The deal that one of those speakers offers you.
   pub readonly offer: Deal? = none,
   pub readonly purses: [Int; 4] = [0; 4],
-  // The fees that each picker has received, less those that they have paid. The purses include
-  // them.
+  // The part of each purse that is fees received, less fees paid.
   pub readonly fees: [Int; 4] = [0; 4],
-  // Each seat whose fee you took and then betrayed. It's kept off the board, and so out of
-  // forecasts.
+  // Whether you have betrayed each seat. This is kept off the board, so that no forecast uses it.
   pub readonly grudges: [Bool; 4] = [false; 4],
   // A rival's grove never leaves this module, so that no screen can show it.
   pickers: [Picker; 4],
