@@ -18,9 +18,15 @@ what you really do.
     3 belem          climb 3 palms, and sell at Belém ("3 b" will do)
     3 belem hold 2   the same, but keep 2 baskets for tomorrow
     same             do just what you announced
+    3 belem deal     announce that, and take the fee that a rival has offered
+    4 b pay jaci 30  announce 4 palms for Belém, and offer Jaci R$30 to stay away
+    look             see what you would earn, from the words heard so far
     help, quit
 
 Watch the forecast: fruit held for a feast or a rainy morning can pay, and so can rested palms.
+
+In a deal, one picker pays a later speaker to stay away from the landing that the payer announced.
+The fee moves even if the taker goes there anyway, but a rival whom you betray never deals again.
 
 ## How hard the rivals are
 
@@ -41,6 +47,20 @@ again, which takes about 20 seconds on four cores:
     stet build slow/wins.stet -o tmp/wins
     tmp/wins                          # exits with 1 if a figure in NOTES.md is missed
 
+## What deals are worth
+
+Taking deals helps, and betraying at the right moment helps more, but betraying every time gives
+the gain away. These players are like the listener with N = 4, and play seeds 0 to 399:
+
+| Player | Deals | Wins |
+|-|-:|-:|
+| The listener declines every offer | 0 | 169 |
+| The taker takes every offer, and keeps each deal | 975 | 186 |
+| The chancer betrays a deal when the table shows more for that | 865 | 219 |
+| The cheat betrays every deal | 668 | 170 |
+
+To measure again, run `stet build test/deals.stet -o tmp/deals`, and then `tmp/deals`.
+
 ## What's proved
 
 The proofs begin with a command that has been parsed, and end with the values that the screens
@@ -53,7 +73,7 @@ of the game has no such proof.
 - Baskets come only from ripe palms, and a stripped palm has three to five nights to wait. Each
   morning passes just one night for every grove.
 - All sellers at a landing are paid the same price for equal freshness, and each purse changes by
-  just those takings, less the cost of the climbs.
+  just those takings, less the cost of the climbs, and by any fee.
 - More baskets never raise a price. Each takes R$3 to R$5 off the fresh price at its landing, and
   R$1 off the others, down to R$4. Day-old fruit fetches 75% of the fresh price, rounded down.
 - Tomorrow's forecast comes true.
@@ -74,6 +94,16 @@ of the game has no such proof.
   word there is.
 - The report marks a word as broken exactly when the picker climbed a different number of palms, or
   sold at a different landing. Dona Zefa never breaks hers.
+- Deals neither make nor lose money. The taker gets just the fee that the payer loses, once, whether
+  or not the deal is kept. There's a deal only if you took the morning's offer, or the rival took
+  yours, and it's on the terms that were offered. The payer has named its landing, and the taker
+  another. Without one, an offer of yours changes no word and no order.
+- The report marks a deal as betrayed exactly when the taker delivered a basket to its landing, and
+  their word is then broken too. Dona Zefa never betrays one. A rival whom you betray is in no later
+  deal.
+- A rival weighs an offer or an answer before your real choice is asked for, from the public board
+  and their own secrets. That your grove has no other say in it is only tested, and so is when they
+  offer and which fees they take.
 - Trust, and the record from which ripe palms are estimated, follow from what each picker really
   did. Turning that record into an estimate is only tested.
 - The dawn screen depends only on what's public and what's yours, so it can't show a rival's real
@@ -84,21 +114,22 @@ of the game has no such proof.
 
 - Reading commands and printing the tables are tested. A [referee](src/referee.tests), who shares no
   code with the game, follows whole seasons from the screen. It works out again the speeches' order,
-  the standings, the prospects, the prices, the earnings and the final table.
+  the standings, the prospects, the prices, the earnings, the deals and the final table.
 - The rivals' estimates, forecasts and habits are tested, as is that a forecast follows replies to
   replies.
 - That listening pays is measured, on the seeds above. `stet test --scripts` checks the figures for
   the habit players with 4 and 5 palms and the listener with 4, and slow/wins.stet for all twelve.
+  What deals are worth is measured too, and test/deals.stet checks those figures.
 - The figures in the printed rules, and their warnings of who lies, are tested against the game.
 - The odds of rain, heat and feasts are tested, as is that nobody's climbs change the weather or
   another's luck.
-- The built program is tested on a season of 1,000 mornings, on huge and garbled lines, on input
-  that can't be read, and over a pipe.
+- The built program is tested on seasons of 1,000 mornings, with and without deals, on huge and
+  garbled lines, on input that can't be read, and over a pipe.
 - Overflow and indexes are checked at run time, and so is each order once more as it's carried out.
 
 ## The code
 
 `main` talks with the player, through `commands` and `screens`. `season` runs each morning, on the
-rules in `market`, `grove`, `picker` and `report`. The `rivals` see the public `board`, with each
-picker's `reputation`, and weigh their orders in `outlook`. `balance` plays the simple players'
+rules in `market`, `grove`, `picker`, `deals` and `report`. The `rivals` see the public `board`, with
+each picker's `reputation`, and weigh their orders in `outlook`. `balance` plays the simple players'
 seasons, and is no part of the game.
