@@ -42,7 +42,7 @@ rivals have said so far. [NOTES.md](NOTES.md) defines them exactly. Of 400 seaso
 | 1000 to 1399 | listener | 0 | 0 | 141 | 162 | 105 | 67 |
 
 Against the best listener on seeds 0 to 399, Dona Zefa wins 60, Tião 76 and Jaci 95. To measure
-again, which takes about 20 seconds on four cores:
+again, which takes about 35 seconds on four cores:
 
     stet build slow/wins.stet -o tmp/wins
     tmp/wins                          # exits with 1 if a figure in NOTES.md is missed
