@@ -1,12 +1,10 @@
 # Notes
 
 ## Open questions
-- Should Dona Zefa make an offer on the first morning of seed 11, as the deals ticket supposed? For
-  now she doesn't. She expects me at Acará, but by her forecast another rival would take my place if
-  I named Belém or Combu, so she'd gain nothing.
-- When a rival weighs "my naming another" landing, is it enough that one of the two would earn them
-  over R$30 more? For now it is. If both had to, the taker below would get too few offers, and would
-  win less than the listener.
+- Should a fee be able to buy Dona Zefa's word? The ticket on paying a rival who has spoken has any
+  rival leave the landing that they named for enough money, but it doesn't lift rule 11. So for now,
+  if she has named my landing, and her best order at another would break her word, she turns down
+  every fee. In all other cases she answers as the others do.
 
 ## Rules that must always hold
 1. Every basket that I pick is sold, stored or spoiled. None vanishes, and none is sold twice.
@@ -25,6 +23,8 @@
     agreed.
 14. The report says BETRAYED exactly when the picker who took the fee delivered to that landing.
 15. Offers and answers are made without seeing my real palms or my real choice.
+16. A rival who named my landing and took my fee delivers nothing there.
+17. An offer that's turned down changes no word, order or purse.
 
 ## Other rules
 src/help.txt has the rules that the game prints. These are the rest.
@@ -56,24 +56,32 @@ src/help.txt has the rules that the game prints. These are the rest.
   ends the game with exit code 0 and no winner.
 
 ### Deals
-- You're always one of the two pickers in a deal, and the payer is the one who speaks first.
+- You're always one of the two pickers in a deal. Only a rival who speaks before you can offer.
 - A rival offers R$30 if their forecast has you delivering to the landing that they announced, and
   your naming one of the other two, with the same palms, would earn them over R$30 more. They judge
   that as they finish speaking, by this morning's earnings from the order that they then have in
   mind. Only the first such rival offers.
 - Any announcement without `deal` declines an offer, even one that pays another rival.
-- A rival answers your offer in their turn to speak. They accept just when the fee is more than
-  staying away costs them, by their own forecast and measure. That's nothing if they meant to go
-  elsewhere. Your announcement stands either way, and you can offer more than your purse holds.
+- A later speaker answers your offer in their turn to speak. They accept just when the fee is more
+  than staying away costs them, by their own forecast and measure. That's nothing if they meant to
+  go elsewhere.
+- A rival who has spoken answers straight after your announcement, by the same test, and makes no
+  second speech. If they named another landing, staying away costs nothing, and they choose their
+  order as they would have without the deal.
+- If they named yours, it costs the worth of their best order anywhere, less that of their best at
+  another landing, from the words so far, including yours. Lost trust isn't counted. If they accept,
+  they commit to their best order at another landing once everyone has spoken.
+- Your announcement stands whatever the answer, and you can offer more than your purse holds.
 - A rival's name can be shortened like a landing's, and `dona` will do for `zefa`.
 - Tião and Jaci betray a deal only as they'd break any word, and Dona Zefa never does. Forecasts go
-  by words and trust alone.
+  by words and trust alone, and the table of what you'd earn by words, even after a rival is paid
+  to leave the landing that they named.
 - A betrayal is a broken word, and halves trust just once. Breaking a word in another way betrays no
   deal, and the payer promises nothing beyond their word.
 - Earned, and the table that `look` prints, leave fees out. The final table's Fees are those
   received less those paid.
 - Refused: `deal` with no offer, or with the landing that you're to stay away from; `pay` with a bad
-  name or fee, or to a rival who has already spoken; both in one line; either at the second question.
+  name or fee; both in one line; either at the second question.
 
 ### How hard the rivals are
 Two kinds of player measure this, each with a number N from 1 to 6. Every morning they announce N
