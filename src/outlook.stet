@@ -145,3 +145,13 @@ pub fn Outlook.best_reply(self) -> Order {
 
   @best_of(Landing.all.map(landing => @best_at(landing)))
 }
+
+// The best order that goes to any landing but this one.
+pub fn Outlook.best_away_from(self, barred: Landing) -> Order {
+  claim @means.allows(result) and result.landing != barred
+  claim every order: Order {
+    if @means.allows(order) and order.landing != barred { @value(order) <= @value(result) }
+  }
+
+  @best_of(Landing.all.filter(landing => landing != barred).map(landing => @best_at(landing)))
+}

@@ -51,9 +51,15 @@ fn Rival.best_plan(self, board: Board, secrets: Secrets, barred: Landing?) -> Pl
   plans.max_by(plan => plan.value) else panic("there are landings")
 }
 
-// What the rival, whose turn it is to speak, would give up by naming any landing but this one.
+// What the rival would give up by staying away from this landing. One who has yet to speak can name
+// another, and have the others make way there. One who has spoken can only change their order.
 pub fn Rival.cost_of_staying_away(self, board: Board, secrets: Secrets, landing: Landing) -> Int {
-  @best_plan(board, secrets, none).value - @best_plan(board, secrets, landing).value
+  word = board.word(@seat)
+    else return @best_plan(board, secrets, none).value - @best_plan(board, secrets, landing).value
+
+  if word.landing != landing { return 0 }
+  outlook = @outlook(board, secrets)
+  outlook.value(outlook.best_reply()) - outlook.value(outlook.best_away_from(landing))
 }
 
 // The rival has spoken, and can climb what they said unless it's a bluff.

@@ -133,6 +133,39 @@ test "the cost of staying away, worked out by hand" {
   expect Rival.zefa.cost_of_staying_away(board, secrets, :combu) == 2 * 110 - 2 * 84
 }
 
+test "staying away costs a rival who has spoken nothing, unless they named that landing" {
+  // Belém is empty, so it's where they would do best.
+  (rival, secrets, named) = (each(Rival.all), each(sober, tempted), each(Landing.all))
+  board = board_with(rival, to(named, 3), to(:combu, 6))
+  cost = rival.cost_of_staying_away(board, secrets, :belem)
+  expect if named is :belem { cost > 0 } else { cost == 0 }
+}
+
+test "leaving the landing that they named costs nothing if they'd do better elsewhere" {
+  rival = each(Rival.all)
+  board = board_with(rival, to(:acara, 3), to(:acara, 6))
+  expect rival.cost_of_staying_away(board, sober, :acara) == 0
+}
+
+// A last morning on which Combu pays best, and everyone but this rival rests.
+fn quiet_board(rival: Rival, own_word: Word) -> Board {
+  Board {
+    today: Day { weather: :fair, openings: [60, 90, 120] },
+    tomorrow: none,
+    mornings_after: 0,
+    reputations: [Reputation { trust: 100 }; 4],
+    words: [to(:combu, 0); 4],
+  }.with_word(rival.seat, own_word)
+}
+
+const one_palm = Secrets { ..sober, means: Means { ..sober.means, ripe: 1 } }
+
+test "the cost of leaving goes by their best order, and not by the palms that they announced" {
+  rival = each(Rival.all)
+  board = quiet_board(rival, to(:combu, each(0, 1)))
+  expect rival.cost_of_staying_away(board, one_palm, :combu) == 2 * 110 - 2 * 84
+}
+
 // A rainy last morning. Dona Zefa has named one palm for the one rich landing, which would draw
 // your two palms as well, and the other rivals rest.
 fn rich_board(landing: Landing) -> Board {
