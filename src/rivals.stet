@@ -62,6 +62,24 @@ pub fn Rival.cost_of_staying_away(self, board: Board, secrets: Secrets, landing:
   outlook.value(outlook.best_reply()) - outlook.value(outlook.best_away_from(landing))
 }
 
+fn Rival.has_named(self, board: Board, landing: Landing?) -> Bool {
+  board.word(@seat) is some(word) and word.landing == landing
+}
+
+// Dona Zefa never breaks her word, so no fee moves her from the landing that she named, unless her
+// best order elsewhere would still keep it. That's so if she'd climb as she said, and sell nothing.
+pub fn Rival.is_bound_to(self, board: Board, secrets: Secrets, landing: Landing) -> Bool {
+  word = board.word(@seat) else return false
+  if self is not :zefa or word.landing != landing { return false }
+  elsewhere = @outlook(board, secrets).best_away_from(landing)
+  not word.is_kept(elsewhere, secrets.means.split(elsewhere))
+}
+
+// Whether the rival would take this fee to stay away from this landing.
+pub fn Rival.would_take(self, board: Board, secrets: Secrets, landing: Landing, fee: Int) -> Bool {
+  not @is_bound_to(board, secrets, landing) and fee > @cost_of_staying_away(board, secrets, landing)
+}
+
 // The rival has spoken, and can climb what they said unless it's a bluff.
 pub spec fn Rival.has_sound_word(self, board: Board, secrets: Secrets) -> Bool {
   board.word(@seat) is some(word)
@@ -87,8 +105,40 @@ fn Rival.would_break_word(self, board: Board, gain: Int) -> Bool {
   }
 }
 
-// Chooses the rival's real order, once everyone has spoken.
-pub fn Rival.commit(self, board: Board, secrets: Secrets) -> Order {
+// Chooses the rival's real order, once everyone has spoken. `barred` is a landing that the rival
+// has taken a fee to stay away from.
+pub fn Rival.commit(self, board: Board, secrets: Secrets, barred: Landing? = none) -> Order {
+  proved require @has_sound_word(board, secrets)
+  proved require if barred is some(landing) { not @is_bound_to(board, secrets, landing) }
+
+  claim secrets.means.allows(result)
+
+  // A rival who is paid to leave the landing that they named chooses their best order at another.
+  claim if @has_named(board, barred) {
+    view = Outlook { ..board.outlook(secrets.means, board.forecast(@seat)), aim: :lead }
+    result.landing != barred and every other: Order {
+      if secrets.means.allows(other) and other.landing != barred {
+        view.value(other) <= view.value(result)
+      }
+    }
+  } else {
+    result == @free_choice(board, secrets)
+  }
+
+  // Paid or not, Dona Zefa climbs what she said, and sells nowhere else.
+  claim if self is :zefa {
+    board.word(:zefa) is some(word) and word.is_kept(result, secrets.means.split(result))
+  }
+
+  if barred is some(landing) and @has_named(board, landing) {
+    @outlook(board, secrets).best_away_from(landing)
+  } else {
+    @free_choice(board, secrets)
+  }
+}
+
+// The order of a rival who hasn't been paid to leave the landing that they named.
+fn Rival.free_choice(self, board: Board, secrets: Secrets) -> Order {
   proved require @has_sound_word(board, secrets)
 
   claim secrets.means.allows(result)

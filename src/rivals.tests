@@ -166,6 +166,37 @@ test "the cost of leaving goes by their best order, and not by the palms that th
   expect rival.cost_of_staying_away(board, one_palm, :combu) == 2 * 110 - 2 * 84
 }
 
+test "Tião and Jaci leave for a fee above the cost, but no fee buys Dona Zefa's word" {
+  (rival, fee) = (each(Rival.all), each(52, 53, 200))
+  board = quiet_board(rival, to(:combu, 1))
+  expect rival.would_take(board, one_palm, :combu, fee) == (fee > 52 and rival is not :zefa)
+  expect rival.would_take(board, one_palm, :belem, 1)
+}
+
+test "Dona Zefa takes a fee for the landing that she named, if her word would still be kept" {
+  board = quiet_board(:zefa, to(:combu, 0))
+  bare = Secrets { ..sober, means: Means { ..sober.means, ripe: 0 } }
+  expect Rival.zefa.would_take(board, bare, :combu, 1)
+  expect Rival.zefa.commit(board, bare, Landing.combu).climbs == 0
+
+  // With a basket in store, she would sell it somewhere that she hadn't said.
+  stocked = Secrets { ..bare, means: Means { ..bare.means, stored: 1 } }
+  expect not Rival.zefa.would_take(board, stocked, :combu, 200)
+}
+
+test "a rival who is paid to leave goes to the best other landing, even if they were bluffing" {
+  (rival, secrets) = (each(Rival.tiao, Rival.jaci), Secrets { ..one_palm, whim: each(0, 99) })
+  board = quiet_board(rival, to(:combu, 1))
+  expect rival.commit(board, secrets) == Order { climbs: 1, landing: :combu }
+  expect rival.commit(board, secrets, Landing.combu) == Order { climbs: 1, landing: :belem }
+}
+
+test "a fee doesn't change the order of a rival who named another landing" {
+  (rival, secrets) = (each(Rival.all), each(sober, tempted))
+  board = board_with(rival, to(:acara, 3), to(:combu, 6))
+  expect rival.commit(board, secrets, Landing.belem) == rival.commit(board, secrets)
+}
+
 // A rainy last morning. Dona Zefa has named one palm for the one rich landing, which would draw
 // your two palms as well, and the other rivals rest.
 fn rich_board(landing: Landing) -> Board {
