@@ -1,5 +1,5 @@
-// A deal: one picker pays a later speaker to stay away from the landing that the payer announced.
-import ./board { Board, Seat }
+// A deal: one picker pays another to stay away from the landing that the payer announced.
+import ./board { Seat }
 import ./market { Landing }
 import ./reputation { Word }
 import ./rivals { Rival }
@@ -8,19 +8,24 @@ pub type Fee = Int where 1 <= it <= 200
 
 pub data Deal { payer: Seat, taker: Seat, landing: Landing, fee: Fee }
 
+// The landing that this seat is paid to stay away from, if any.
+pub fn Deal.barred_for(self, seat: Seat) -> Landing? {
+  if @taker == seat { @landing } else { none }
+}
+
 // What you can add to your announcement.
 pub type Bargain = accept | pay(Rival, Fee)
 
 // Why a bargain can't be made this morning.
-pub type Obstacle = no_offer | same_landing(Landing) | has_spoken(Rival)
+pub type Obstacle = no_offer | same_landing(Landing)
 
-// `heard` has the words of those who spoke before you, and `offer` is what one of them has offered.
-pub fn Bargain.obstacle(self, word: Word, heard: Board, offer: Deal?) -> Obstacle? {
+// `offer` is what a rival has offered you.
+pub fn Bargain.obstacle(self, word: Word, offer: Deal?) -> Obstacle? {
   match self {
     :accept => {
       offered = offer else return :no_offer
       if word.landing == offered.landing { :same_landing(offered.landing) } else { none }
     }
-    :pay(rival, _) => if heard.word(rival.seat) is none { none } else { :has_spoken(rival) }
+    :pay(_, _) => none
   }
 }

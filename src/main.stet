@@ -66,7 +66,7 @@ fn ask_word(heard: Board, means: Means, offer: Deal?) -> (Word, Bargain?) {
     last ask returned plan and is_announced(plan, result.0, result.1)
   }
 
-  claim if succeeds { result.1?.obstacle(result.0, heard, offer) is none }
+  claim if succeeds { result.1?.obstacle(result.0, offer) is none }
 
   loop {
     match ask("What do you announce? (palms and landing, as in \"3 belem\")", heard, means) {
@@ -76,7 +76,7 @@ fn ask_word(heard: Board, means: Means, offer: Deal?) -> (Word, Bargain?) {
         Console.print("Announce just the palms and the landing. You can hold baskets later.")
       :same(_) => Console.print("You haven't announced anything yet this morning.")
       :bargain(word, bargain) => {
-        reason = bargain.obstacle(word, heard, offer) else return (word, bargain)
+        reason = bargain.obstacle(word, offer) else return (word, bargain)
         Console.print(screens.obstacle(reason))
       }
     }
@@ -123,7 +123,14 @@ fn ask_order(word: Word, heard: Board, means: Means) -> Order {
   }
 }
 
-// Your offer is answered just before that rival's speech, and a rival's is made just after theirs.
+// Prints nothing unless you offered this rival a fee.
+fn print_answer(rival: Rival, bargain: Bargain?, deal: Deal?) {
+  if bargain is some(:pay(asked, fee)) and asked == rival {
+    Console.print(screens.answer(rival, fee, deal is not none))
+  }
+}
+
+// A speaker answers your offer just before their speech, and makes their own just after it.
 // `deal` is the one on offer before you speak, and the one that was struck afterward.
 fn print_speeches(speakers: [Rival], board: Board, bargain: Bargain?, deal: Deal?) {
   proved require every rival in speakers { board.word(rival.seat) is not none }
@@ -133,10 +140,7 @@ fn print_speeches(speakers: [Rival], board: Board, bargain: Bargain?, deal: Deal
 
   for rival in speakers {
     word = board.word(rival.seat) else panic("these rivals have spoken")
-    if bargain is some(:pay(asked, fee)) and asked == rival {
-      Console.print(screens.answer(rival, fee, deal is not none))
-    }
-
+    print_answer(rival, bargain, deal)
     Console.print(screens.speech(rival, word))
     if deal is some(offer) and offer.payer == rival.seat { Console.print(screens.offer(offer)) }
   }
@@ -180,6 +184,7 @@ fn play_morning(edit season: Season) {
   (word, bargain) = ask_word(season.board, season.your_means(), season.offer)
 
   sealed = season.commit(word, bargain)
+  for rival in season.speakers_before_you() { print_answer(rival, bargain, sealed.deal) }
   print_speeches(season.speakers_after_you(), sealed.board, bargain, sealed.deal)
   Console.print("\nThe rivals have made their real choices, in secret.")
   Console.print(screens.prospects(sealed.board, season.your_means()))

@@ -310,7 +310,6 @@ test "an offer that can't be made gets a reason, and the question again" with sc
     ("4 a pay zefa 0", "a whole fee from 1 to 200"),
     ("4 a pay zefa 201", "a whole fee from 1 to 200"),
     ("4 a pay nobody 5", "The rivals are zefa, tiao and jaci"),
-    ("4 a pay tiao 5", "Tião has already spoken."),
     ("4 a deal pay zefa 5", "A morning has one deal at most"),
   )
 
@@ -363,13 +362,12 @@ fn ends_report(output: Str, line: Str) -> Bool { output.contains("\n\n{line}\n\n
 
 test "you take a rival's offer by naming another landing, with \"deal\"" with scenarios {
   with_game(() => {
-    output = offered_morning("look\n3 a deal\n3 b pay jaci 10\n3 b deal\nsame\n")
+    output = offered_morning("look\n3 a deal\n3 b deal\nsame\n")
     expect output.contains("witness.\"\nDona Zefa offers you R$30 to stay away from Acará.\nTião: ")
     expect output.count(" offers you ") == 1
     expect row_after(output, "What do you announce?", "Belém")[3] == "R$117"
     expect output.contains("To take the deal, announce a landing other than Acará.")
-    expect output.contains("Jaci has already spoken.")
-    expect output.count("What do you announce?") == 4
+    expect output.count("What do you announce?") == 3
 
     expect (earned(output, "You"), earned(output, "Dona Zefa")) == (117, 75)
     expect ends_report(output, "Dona Zefa paid you R$30 to stay away from Acará: kept.")
@@ -456,5 +454,97 @@ test "Tião can take your fee, betray you and keep the money" with scenarios {
     expect ends_report(output, "You paid Tião R$45 to stay away from Belém: BETRAYED.")
     expect final_money(output, "Tião") == "R${226 + 174 + 45} R$45"
     expect final_money(output, "You") == "R${248 + 142 - 45} -R$45"
+  })
+}
+
+// All three rivals begin this season by announcing Belém.
+fn crowded_season(input: Str) -> Text { transcript(input, "--seed 5 --mornings 4") }
+
+// What the first report has under Said, Did and Word.
+fn conduct(output: Str, name: Str) -> Text {
+  row_after(output, "boat comes in", name)[..5].join(" ")
+}
+
+// Whether this is all that's said between your announcement and the rivals' real choices.
+fn is_only_reply(output: Str, line: Str) -> Bool {
+  output.contains("\"3 belem\")\n{line}\n\nThe rivals have made")
+}
+
+test "a rival who named your landing takes your fee, breaks their word and keeps the deal"
+    with scenarios {
+  with_game(() => {
+    output = crowded_season("4 b pay jaci 15\nsame\n")
+    expect is_only_reply(output, "Jaci takes your R$15.")
+    expect row_after(output, "in secret", "Belém")[4] == "-R$28"
+    expect conduct(output, "Jaci") == "4 Belém 3 Acará BROKEN"
+    expect Seat.all.map(seat => earned(output, seat.title)) == [92, 115, 92, 219]
+    expect ends_report(output, "You paid Jaci R$15 to stay away from Belém: kept.")
+    expect row_after(output, "Morning 2", "You")[0] == "R$77"
+    expect row_after(output, "Morning 2", "Jaci")[..2].join(" ") == "R$234 35%"
+  })
+}
+
+test "an offer that an earlier speaker turns down changes nothing" with scenarios {
+  // Dona Zefa would have to break her word, which no fee makes her do.
+  (name, title, fee) = each(("jaci", "Jaci", 14), ("zefa", "Dona Zefa", 200))
+  with_game(() => {
+    rest = "\nsame\n" + "2 b\nsame\n".repeat(3)
+    output = crowded_season("4 b pay {name} {fee}{rest}")
+    answer = "{title} turns down your R${fee}."
+    expect is_only_reply(output, answer)
+    expect output.replace("{answer}\n", "") == crowded_season("4 b{rest}")
+  })
+}
+
+test "an earlier speaker answers before any later speech" with scenarios {
+  with_game(() => {
+    expect second_morning("4 a pay tiao 25\n").contains("Tião turns down your R$25.\nDona Zefa: ")
+    output = second_morning("4 a pay tiao 26\nsame\n")
+    expect output.contains(")\nTião takes your R$26.\nDona Zefa: \"3 palms for Belém,")
+    expect conduct(output, "Tião") == "3 Acará 2 Combu BROKEN"
+    expect (earned(output, "You"), earned(output, "Tião")) == (220, 142)
+    expect (third_purse(output, "You"), third_purse(output, "Tião")) == (190, 164)
+  })
+}
+
+test "paying an earlier speaker declines another rival's offer" with scenarios {
+  with_game(() => {
+    output = offered_morning("3 b pay jaci 10\nsame\n")
+    expect is_only_reply(output, "Jaci takes your R$10.") and not output.contains(" paid you ")
+    expect conduct(output, "Jaci") == "5 Acará 5 Acará kept"
+    expect ends_report(output, "You paid Jaci R$10 to stay away from Belém: kept.")
+    expect Seat.all.map(seat => final_money(output, seat.title))
+      == ["R$107 -R$10", "R$75 R$0", "R$90 R$0", "R$85 R$10"]
+  })
+}
+
+test "you can pay the very rival whose offer you decline" with scenarios {
+  with_game(() => {
+    output = offered_morning("3 b pay zefa 1\nsame\n")
+    expect is_only_reply(output, "Dona Zefa takes your R$1.")
+    expect conduct(output, "Dona Zefa").ends_with("Acará kept")
+    expect final_money(output, "You") == "R$116 -R$1"
+    expect final_money(output, "Dona Zefa") == "R$76 R$1"
+  })
+}
+
+test "a large fee to an earlier speaker shows in the final table" with scenarios {
+  with_game(() => {
+    output = transcript("3 a pay tiao 200\nsame\n", "--seed 11 --mornings 1")
+    expect is_only_reply(output, "Tião takes your R$200.")
+    expect conduct(output, "Tião").ends_with("Acará 3 Belém BROKEN")
+    expect (earned(output, "You"), earned(output, "Tião")) == (153, 147)
+    expect final_money(output, "You") == "-R$47 -R$200"
+    expect final_money(output, "Tião") == "R$347 R$200"
+  })
+}
+
+test "a betrayed rival who speaks before you turns down any fee, for any landing" with scenarios {
+  (landing, morning) = (each(Landing.all), each(2, 3, 5))
+  with_game(() => {
+    wait = "2 b\nsame\n".repeat(morning - 2)
+    output = transcript("2 b deal\n2 a\n{wait}2 {landing.name} pay jaci 200\n", "--seed 241")
+    expect ends_report(output, "Jaci paid you R$30 to stay away from Acará: BETRAYED.")
+    expect output.contains("\"3 belem\")\nJaci turns down your R$200.\n")
   })
 }

@@ -155,7 +155,6 @@ pub fn obstacle(reason: Obstacle) -> Text {
   match reason {
     :no_offer => "Nobody has offered you a deal this morning."
     :same_landing(landing) => "To take the deal, announce a landing other than {landing.title}."
-    :has_spoken(rival) => "{rival.seat.title} has already spoken. You can only pay a later speaker."
   }
 }
 

@@ -191,7 +191,7 @@ fn Season.hear(self, speakers: [Rival], take board: Board, deal: Deal? = none) -
   }
 
   for rival in speakers {
-    barred = if deal?.taker == rival.seat { deal?.landing } else { none }
+    barred = deal?.barred_for(rival.seat)
     board = board.with_word(rival.seat, rival.announce(board, @secrets(rival), barred))
   }
 
@@ -240,21 +240,23 @@ fn Season.open_morning(edit self, today: Day) {
   @offer = @first_offer()
 }
 
-// A rival answers your offer in their turn, once those between you have spoken.
+// A rival who has spoken answers your offer at once. Any other answers in their turn, once those
+// between you have spoken.
 fn Season.takes_fee(self, rival: Rival, your_word: Word, fee: Fee) -> Bool {
   proved require @is_at_dawn()
 
   // A rival answers from the public board and their own secrets, about the landing that you named.
-  claim before Rival.cost_of_staying_away(taker, heard, secrets, landing) {
+  claim before Rival.would_take(taker, heard, secrets, landing) {
     heard == Board { ..@board, words: heard.words }
       and secrets == @secrets(taker)
       and landing == your_word.landing
   }
 
   if @has_grudge(rival) { return false }
-  between = @speakers_after_you().filter(other => Int(other) < Int(rival))
+  is_yet_to_speak = @board.word(rival.seat) is none
+  between = @speakers_after_you().filter(other => is_yet_to_speak and Int(other) < Int(rival))
   heard = @hear(between, @board.with_word(:you, your_word))
-  fee > rival.cost_of_staying_away(heard, @secrets(rival), your_word.landing)
+  rival.would_take(heard, @secrets(rival), your_word.landing, fee)
 }
 
 // Returns the deal that your bargain leads to, or none if it's turned down.
@@ -273,22 +275,29 @@ fn Season.strike(self, your_word: Word, bargain: Bargain) -> Deal? {
   }
 }
 
-// The payer has named the deal's landing, and the taker has named another.
-pub spec fn Commitments.words_fit_deal(self) -> Bool {
+// The payer has named the deal's landing. The taker has named another, or is a rival whose sealed
+// order goes to another.
+pub spec fn Commitments.fits_deal(self) -> Bool {
   deal = @deal else return true
+  is_leaving = @orders.size == 3 and any rival: Rival {
+    rival.seat == deal.taker and @orders[Int(rival)].landing != deal.landing
+  }
+
   @board.word(deal.payer)?.landing == deal.landing
-    and @board.word(deal.taker)?.landing != deal.landing
+    and (@board.word(deal.taker)?.landing != deal.landing or is_leaving)
 }
 
 // The rivals hear your word, answer any offer of yours, finish speaking, and seal their orders.
 pub fn Season.commit(self, your_word: Word, bargain: Bargain? = none) -> Commitments {
-  proved require @is_at_dawn(), bargain?.obstacle(your_word, @board, @offer) is none
+  proved require @is_at_dawn(), bargain?.obstacle(your_word, @offer) is none
 
-  // Each rival chooses an allowed order, from the public board and their own secrets alone.
+  // Each rival chooses an allowed order, from just the public board, the deal and their own
+  // secrets.
   claim @allows(result)
   claim result.board == Board { ..@board, words: result.board.words }
   claim every rival: Rival {
-    result.orders[Int(rival)] == rival.commit(result.board, @secrets(rival))
+    barred = result.deal?.barred_for(rival.seat)
+    result.orders[Int(rival)] == rival.commit(result.board, @secrets(rival), barred)
   }
 
   // Everyone has spoken, and nobody has changed a word that you had already heard.
@@ -309,7 +318,12 @@ pub fn Season.commit(self, your_word: Word, bargain: Bargain? = none) -> Commitm
     }
   }
 
-  claim result.words_fit_deal()
+  claim result.fits_deal()
+
+  // A taker who had yet to speak names another landing.
+  claim if result.deal is some(deal) and @board.word(deal.taker) is none {
+    result.board.word(deal.taker)?.landing != deal.landing
+  }
 
   // Without a deal, whatever was offered has no say in anyone's word, and so in anyone's order.
   claim if result.deal is none {
@@ -329,7 +343,8 @@ pub fn Season.commit(self, your_word: Word, bargain: Bargain? = none) -> Commitm
 
   deal = if bargain is some(asked) { @strike(your_word, asked) } else { none }
   board = @hear(@speakers_after_you(), @board.with_word(:you, your_word), deal)
-  orders = Rival.all.map(rival => rival.commit(board, @secrets(rival)))
+  orders =
+    Rival.all.map(rival => rival.commit(board, @secrets(rival), deal?.barred_for(rival.seat)))
   Commitments { board, deal, orders }
 }
 
@@ -406,7 +421,7 @@ pub fn Season.settle(edit self, take sealed: Commitments, your_order: Order) -> 
   require not @is_over(), @means(:you).refusal(your_order) is none
   proved require @is_at_dawn(), @means(:you).allows(your_order), @allows(sealed)
   proved require every seat: Seat { sealed.board.word(seat) is not none }
-  proved require sealed.words_fit_deal()
+  proved require sealed.fits_deal()
 
   // Whatever you choose, each rival does just what they committed to.
   claim result.lines.size == 4

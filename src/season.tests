@@ -255,7 +255,7 @@ test "the rivals can be beaten, but a simple habit doesn't walk over them" {
 const zefa_pays = Deal { payer: :zefa, taker: :you, landing: :acara, fee: 30 }
 
 // Plays the one morning of seed 11 as if Dona Zefa had paid you, once you've named 3 for Belém.
-// She makes no such offer there (see NOTES.md), so main.tests plays the same cases on another seed.
+// She makes no such offer there, so main.tests plays the same cases on another seed.
 fn paid_by_zefa(order: Order) -> (Season, Report) {
   var season = Season(11, 1), sealed = season.commit(Word { climbs: 3, landing: :belem })
   sealed.deal = zefa_pays
