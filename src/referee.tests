@@ -155,8 +155,8 @@ fn Referee.check_offer(edit self, lines: [Str]) {
   }
 }
 
-// Returns the line that announces `word`. If the rules allow, it takes a rival's offer when
-// `would_take` is true, or else offers `fee` to the rival in `seat`.
+// Returns the line that announces `word`. It takes a rival's offer if `would_take` is true and the
+// rules allow, or else offers `fee` to the rival in `seat`.
 pub fn Referee.announce(edit self, word: Trip, would_take: Bool, seat: Int, fee: Int?) -> Text {
   @bid = none
   @deal = none
@@ -165,7 +165,7 @@ pub fn Referee.announce(edit self, word: Trip, would_take: Bool, seat: Int, fee:
     return "{word.text()} deal"
   }
 
-  if fee is some(amount) and seat <= (@morning - 1) % 4 {
+  if fee is some(amount) {
     @bid = Terms { payer: 0, taker: seat, landing: word.landing, fee: amount }
     return "{word.text()} pay {names[seat].trim_prefix("Dona ")} {amount}"
   }
@@ -173,16 +173,22 @@ pub fn Referee.announce(edit self, word: Trip, would_take: Bool, seat: Int, fee:
   word.text()
 }
 
-// Your offer is answered once, just before that rival's speech, and a taker names another landing.
+// Your offer is answered once. A rival who has spoken answers straight away. Any other answers just
+// before their speech, and names another landing if they take the fee.
 fn Referee.check_answer(edit self, lines: [Str]) {
   expect lines.count(line => line.contains(" your R$")) == if @bid is none { 0 } else { 1 }
   bid = @bid else return
   name = names[bid.taker]
   speech = lines.find_where(line => line.starts_with("{name}: ")) else panic("{name} spoke")
-  if lines[speech - 1] == "{name} turns down your {money(bid.fee)}." { return }
+  question =
+    lines.find_where(line => line.starts_with("What do you announce?")) else panic("you were asked")
+  has_spoken = speech < question
+  answer = lines[if has_spoken { question + 1 } else { speech - 1 }]
+  if answer == "{name} turns down your {money(bid.fee)}." { return }
 
-  expect lines[speech - 1] == "{name} takes your {money(bid.fee)}."
-  expect not @accounts[bid.taker].has_grudge and @words[bid.taker].landing != bid.landing
+  expect answer == "{name} takes your {money(bid.fee)}."
+  expect not @accounts[bid.taker].has_grudge
+  expect has_spoken or @words[bid.taker].landing != bid.landing
   @deal = bid
 }
 
@@ -261,6 +267,7 @@ fn Referee.check_deal(edit self, screen: Str, rows: [List<Text>]) {
   verdict = if is_betrayed { "BETRAYED" } else { "kept" }
   expect screen.ends_with("\n{names[deal.payer]} paid {taker} {deal.text()}: {verdict}.\n")
   if is_betrayed { expect rows[deal.taker][2] == "BROKEN" }
+  if @words[deal.taker].landing == deal.landing { expect not is_betrayed }
   if is_betrayed and deal.taker == 0 { @accounts[deal.payer].has_grudge = true }
 
   for (seat, amount) in [(deal.payer, -deal.fee), (deal.taker, deal.fee)] {

@@ -1,4 +1,5 @@
 import ./market { Landing }
+import ./outlook { Outlook }
 import ./picker { Climbs }
 
 type Hold = Int where 0 <= it <= 24
@@ -309,6 +310,67 @@ test "a rival takes just a fee that's more than staying away costs them in their
   }
 }
 
+// A rival's own forecast and measure, given these words.
+fn Season.view_of(self, rival: Rival, heard: Board) -> Outlook {
+  Outlook { ..heard.outlook(@means(rival.seat), heard.forecast(rival.seat)), aim: :lead }
+}
+
+// Tries every order. Of equals it takes the first landing, the fewest palms and the smallest hold.
+fn search_orders(view: Outlook, barred: Landing?) -> Order {
+  var orders = List<Order>()
+  for landing in Landing.all.filter(landing => landing != barred) {
+    for climbs in 0..=6 {
+      for hold in 0..=24 { orders.push(Order { climbs, landing, hold }) }
+    }
+  }
+
+  orders.retain(order => view.means.refusal(order) is none)
+  orders.max_by(order => view.value(order)) else panic("resting is allowed")
+}
+
+type Bidding = named_another | leaves | would_have_to_lie
+
+// Offers fees on each side of the cost to a rival who has spoken, and says which rule applied.
+fn Season.check_bids(self, rival: Rival, word: Word) -> Bidding {
+  said = @board.word(rival.seat) else panic("they have spoken")
+  named_yours = said.landing == word.landing
+  view = @view_of(rival, @board.with_word(:you, word))
+  away = search_orders(view, word.landing)
+  cost = if named_yours { view.value(search_orders(view, none)) - view.value(away) } else { 0 }
+  is_lie = away.climbs != said.climbs or away.hold < view.means.baskets(away.climbs)
+  is_bound = rival is :zefa and named_yours and is_lie
+
+  plain = @commit(word)
+  for fee in [1, cost, cost + 1, 200].filter_map(amount => Fee.of(amount)) {
+    sealed = @commit(word, Bargain.pay(rival, fee))
+    is_taken = fee > cost and not is_bound
+    var orders = copy plain.orders
+    if is_taken and named_yours {
+      orders[Int(rival)] = search_orders(@view_of(rival, plain.board), word.landing)
+    }
+
+    expect (sealed.deal is not none) == is_taken
+    expect sealed.board == plain.board and sealed.orders == orders
+  }
+
+  if is_bound { :would_have_to_lie } else if named_yours { :leaves } else { :named_another }
+}
+
+test "an earlier speaker answers from the words so far, and commits after hearing all" {
+  var season = Season(each(0..4), 20), seen = Set<Bidding>()
+  while not season.is_over() {
+    for rival in season.speakers_before_you() {
+      for landing in Landing.all {
+        seen.add(season.check_bids(rival, Word { climbs: season.mornings_played % 7, landing }))
+      }
+    }
+
+    _ = season.play(modest)
+  }
+
+  expect seen.size == Bidding.all.size
+}
+
 test "the offer comes from the first rival who would make one as they finish speaking" {
   var season = Season(1, 80), most_willing = 0
   while not season.is_over() {
@@ -359,7 +421,7 @@ test "offers and answers are the same, however bare your grove" {
 
     expect other.first_offer() == one.offer
     if one.offer is not none { offers += 1 }
-    for rival in one.speakers_after_you() {
+    for rival in Rival.all {
       expect other.takes_fee(rival, modest.word, 10) == one.takes_fee(rival, modest.word, 10)
     }
 
