@@ -252,6 +252,11 @@ fn Season.takes_fee(self, rival: Rival, your_word: Word, fee: Fee) -> Bool {
       and landing == your_word.landing
   }
 
+  // A rival who has spoken takes no fee for a landing that their word binds them to.
+  claim if result and @board.word(rival.seat) is not none {
+    not rival.is_bound_to(@board.with_word(:you, your_word), @secrets(rival), your_word.landing)
+  }
+
   if @has_grudge(rival) { return false }
   is_yet_to_speak = @board.word(rival.seat) is none
   between = @speakers_after_you().filter(other => is_yet_to_speak and Int(other) < Int(rival))
@@ -330,6 +335,12 @@ pub fn Season.commit(self, your_word: Word, bargain: Bargain? = none) -> Commitm
     result.board == @hear(@speakers_after_you(), @board.with_word(:you, your_word), none)
   }
 
+  // No bargain makes Dona Zefa break her word.
+  claim {
+    hers = result.orders[Int(Rival.zefa)]
+    result.board.word(:zefa) is some(word) and word.is_kept(hers, @means(:zefa).split(hers))
+  }
+
   // A rival whom you have betrayed is in no deal, and Dona Zefa never betrays one.
   claim if result.deal is some(deal) {
     every rival: Rival {
@@ -343,6 +354,9 @@ pub fn Season.commit(self, your_word: Word, bargain: Bargain? = none) -> Commitm
 
   deal = if bargain is some(asked) { @strike(your_word, asked) } else { none }
   board = @hear(@speakers_after_you(), @board.with_word(:you, your_word), deal)
+
+  // If Dona Zefa spoke before you, so did everyone, and she commits on the words that she answered.
+  prove if @board.word(:zefa) is not none { board == @board.with_word(:you, your_word) }
   orders =
     Rival.all.map(rival => rival.commit(board, @secrets(rival), deal?.barred_for(rival.seat)))
   Commitments { board, deal, orders }
@@ -474,6 +488,12 @@ pub fn Season.settle(edit self, take sealed: Commitments, your_order: Order) -> 
   // A betrayal is a broken word too.
   claim if result.outcome is some(outcome) and outcome.is_betrayed {
     not result.lines[Int(outcome.deal.taker)].kept_word
+  }
+
+  // A taker who had named the deal's landing delivers nothing there.
+  claim if result.outcome?.deal is some(deal) {
+    move = result.lines[Int(deal.taker)].move
+    if move.word.landing == deal.landing { move.split.load.landing != deal.landing }
   }
 
   // Only your betrayal starts a grudge, and none is ever dropped.
