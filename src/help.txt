@@ -22,9 +22,12 @@ they'll supply. Anyone may lie. The rivals then commit, and you choose for real.
 - Breaking your word halves their trust. Holding baskets back doesn't break it.
 - Dona Zefa has never told a lie. Tião lies often. Jaci lies when it pays well,
   and more readily if you broke your word the morning before.
-- In a deal, one picker pays a later speaker to deliver nothing to the landing
-  that the payer announced. Whoever takes the fee must announce another landing.
+- In a deal, one picker pays another to deliver nothing to the landing that the
+  payer announced. A taker who has yet to speak must announce another landing.
   A rival may offer you R$30, or you can offer zefa, tiao or jaci R$1 to R$200,
   which they take if it's more than staying away costs them. One deal a morning.
+- You can also pay a rival who has spoken. One who named your landing and takes
+  the fee really stays away, though the report still judges the word they gave.
+  Dona Zefa turns down any fee that would have her break her word.
 - The fee moves when the boat arrives, even if the taker delivers there after
   all. That's betrayal, and a rival whom you betray never deals with you again.

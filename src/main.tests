@@ -223,6 +223,11 @@ test "the rules give the numbers that the game is played by" {
   expect rules_say("R${fees[0]} to R${fees[fees.size - 1]},")
 }
 
+test "the rules say that you can pay an earlier speaker, but can't buy Dona Zefa's word" {
+  expect rules_say("You can also pay a rival who has spoken.")
+  expect rules_say("Dona Zefa turns down any fee that would have her break her word.")
+}
+
 test "the rules show each command, in a form that the game accepts" {
   command = each("3 belem deal", "4 b pay jaci 30", "look")
   expect help_text.contains("\n  {command}  ")
