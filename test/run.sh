@@ -21,6 +21,17 @@ expect_text out 'You paid Dona Zefa R$40'
 tail -n 6 out | tr -d 'R$,' | awk '/ of 1000 / { n++; fees += $(NF-7); if ($(NF-7) != 0) dealers++ }
   END { exit n != 4 || dealers < 2 || fees != 0 }'
 
+# Whoever is offered the largest fee, and whenever they speak, there's one answer each morning. A
+# taker who named your landing stays away, and Dona Zefa keeps every word.
+awk 'BEGIN { for (i = 0; i < 1000; i++) print "2 b pay " substr("ztj", i % 3 + 1, 1) " 200\nsame" }' > moves
+"$PROGRAM" --seed 7 --mornings 1000 < moves > out
+expect_text out 'Dona Zefa turns down your R$200.'
+[ "$(grep -cF ' your R$200.' out)" = 1000 ]
+tail -n 6 out | grep -q '^  Dona Zefa .* 1000 of 1000 '
+awk '/^  (Tião|Jaci) .* (kept|BROKEN) / { named[$1] = $3 }
+  /^You paid / && named[$3] == "Belém" { paid++; if ($NF != "kept.") betrayed++ }
+  END { exit !paid || betrayed }' out
+
 # Bytes that aren't text, and a huge line, are just mistakes.
 { printf '\377\376\n'; head -c 5000000 /dev/zero | tr '\0' 9; printf ' b\n1 b\nsame\n'; } > moves
 "$PROGRAM" --seed -9223372036854775808 --mornings 1 < moves > out
