@@ -25,8 +25,12 @@ what you really do.
 
 Watch the forecast: fruit held for a feast or a rainy morning can pay, and so can rested palms.
 
-In a deal, one picker pays a later speaker to stay away from the landing that the payer announced.
-The fee moves even if the taker goes there anyway, but a rival whom you betray never deals again.
+In a deal, one picker pays another to stay away from the landing that the payer announced. The fee
+moves even if the taker goes there anyway, but a rival whom you betray never deals again.
+
+You can pay any rival, even after hearing where they're going. One who named your landing and takes
+the fee really stays away, even if that breaks their word. Dona Zefa turns down any fee that would
+have her break hers.
 
 ## How hard the rivals are
 
@@ -86,18 +90,22 @@ of the game has no such proof.
 - A rival's order is the best one by their own forecast and their own rough measure of their lead
   and of later mornings, unless they keep their word, and then they hold back the best number of
   baskets. Jaci lies only if, by that forecast and measure, it does more for her own purse. The
-  forecast and the measure are only tested.
+  exception to both is a rival whom you pay to leave the landing that they named, who chooses their
+  best order at another. The forecast and the measure are only tested.
 - The morning is settled with the word and the order that you gave, and `same` is just what you
   announced.
 - Everyone gives a word, and the report judges the very words that the rivals' speeches were made
   from. That a speech spells its word correctly, and promises no more, is only tested, for every
   word there is.
 - The report marks a word as broken exactly when the picker climbed a different number of palms, or
-  sold at a different landing. Dona Zefa never breaks hers.
+  sold at a different landing. Dona Zefa never breaks hers, whatever you offer her.
 - Deals neither make nor lose money. The taker gets just the fee that the payer loses, once, whether
   or not the deal is kept. There's a deal only if you took the morning's offer, or the rival took
-  yours, and it's on the terms that were offered. The payer has named its landing, and the taker
-  another. Without one, an offer of yours changes no word and no order.
+  yours, and it's on the terms that were offered. The payer has named its landing, and a taker who
+  had yet to speak names another. Without a deal, an offer of yours changes no word and no order.
+- A rival who named your landing and took your fee delivers nothing there. One who named another
+  chooses from the words spoken just as they would unpaid. That paying an earlier speaker changes
+  no later speech is only tested.
 - The report marks a deal as betrayed exactly when the taker delivered a basket to its landing, and
   their word is then broken too. Dona Zefa never betrays one. A rival whom you betray is in no later
   deal.
@@ -116,7 +124,7 @@ of the game has no such proof.
   code with the game, follows whole seasons from the screen. It works out again the speeches' order,
   the standings, the prospects, the prices, the earnings, the deals and the final table.
 - The rivals' estimates, forecasts and habits are tested, as is that a forecast follows replies to
-  replies.
+  replies. An earlier speaker's answer to your offer is tested against a search of every order.
 - That listening pays is measured, on the seeds above. `stet test --scripts` checks the figures for
   the habit players with 4 and 5 palms and the listener with 4, and slow/wins.stet for all twelve.
   What deals are worth is measured too, and test/deals.stet checks those figures.
