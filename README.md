@@ -67,62 +67,72 @@ To measure again, run `stet build test/deals.stet -o tmp/deals`, and then `tmp/d
 
 ## What's proved
 
-The proofs begin with a command that has been parsed, and end with the values that the screens
-are to show. They cover the mornings that finish. No typed line can crash the parser, but the rest
-of the game has no such proof.
+The proofs cover the game's workings, on the mornings that finish. Reading your commands and
+printing the screens are only tested, and that includes the wording of speeches, offers and answers,
+and naming the winner. No typed line can crash the parser, but the rest of the game has no such
+proof.
 
+Fruit and prices:
 - Every basket picked is sold, stored or spoiled, and only that morning's fruit can be stored. Half
   of the fresh baskets that are held spoil after a hot morning, rounded down, and none after any
   other.
 - Baskets come only from ripe palms, and a stripped palm has three to five nights to wait. Each
   morning passes just one night for every grove.
-- All sellers at a landing are paid the same price for equal freshness, and each purse changes by
-  just those takings, less the cost of the climbs, and by any fee.
+- All sellers at a landing are paid the same price for equal freshness. Each purse changes by just
+  those takings, the cost of the climbs, and any fee.
 - More baskets never raise a price. Each takes R$3 to R$5 off the fresh price at its landing, and
   R$1 off the others, down to R$4. Day-old fruit fetches 75% of the fresh price, rounded down.
-- Tomorrow's forecast comes true.
-- The rivals commit before your real choice is asked for, from the public board and their own
-  secrets, which don't include your grove. The morning is settled with the orders that they
-  committed to. That your grove has no say in their whims is only tested.
-- A rival always chooses an order that the weather, their ripe palms and their baskets allow, and
-  yours is only carried out if it's allowed too. You're never asked again after an allowed order.
-  When the weather, your palms or your baskets rule one out, the refusal names the most they allow.
-- A rival's order is the best one by their own forecast and their own rough measure of their lead
-  and of later mornings, unless they keep their word, and then they hold back the best number of
-  baskets. Jaci lies only if, by that forecast and measure, it does more for her own purse. The
-  exception to both is a rival whom you pay to leave the landing that they named, who chooses their
-  best order at another. The forecast and the measure are only tested.
+- Tomorrow's weather and opening prices come true.
+
+Words and orders (a word is what a picker announces, and an order is what they really do):
 - The morning is settled with the word and the order that you gave, and `same` is just what you
   announced.
-- Everyone gives a word, and the report judges the very words that the rivals' speeches were made
-  from. That a speech spells its word correctly, and promises no more, is only tested, for every
-  word there is.
+- A rival always chooses an order that the weather, their ripe palms and their baskets allow. Yours
+  is only carried out if it's allowed too, and then you're never asked again. If one of those limits
+  rules it out, the refusal names the most that's allowed.
+- Everyone gives a word, and the report judges the same words that the speeches were made from.
 - The report marks a word as broken exactly when the picker climbed a different number of palms, or
   sold at a different landing. Dona Zefa never breaks hers, whatever you offer her.
+- Trust, and the record of recent climbs, follow from what each picker really did. Estimating ripe
+  palms from that record is only tested.
+
+How the rivals choose ("best" is by their own forecast of the market and their own rough measure of
+their lead and of later mornings, which are both only tested):
+- A rival chooses their best order, or else keeps their word and holds back the best number of
+  baskets. One whom you pay to leave the landing that they named chooses their best order at another.
+- Unless she's paid to leave, Jaci lies only if she expects more for her own purse than from the
+  honest order that she'd otherwise choose. Another honest order may have paid her more than the lie.
+
+Deals (when a rival offers, and which fees they take, are only tested):
 - Deals neither make nor lose money. The taker gets just the fee that the payer loses, once, whether
-  or not the deal is kept. There's a deal only if you took the morning's offer, or the rival took
-  yours, and it's on the terms that were offered. The payer has named its landing, and a taker who
-  had yet to speak names another. Without a deal, an offer of yours changes no word and no order.
-- A rival who named your landing and took your fee delivers nothing there. One who named another
-  chooses from the words spoken just as they would unpaid. That paying an earlier speaker changes
-  no later speech is only tested.
+  or not the deal is kept.
+- There's a deal only if you took the morning's offer, or the rival took yours, and it's on the terms
+  that were offered. It's always about the landing that the payer named.
+- An offer of yours that's turned down changes no word, order or purse.
+- A rival who had named your landing and takes your fee delivers nothing there. That paying a rival
+  who has spoken changes no later speech is only tested.
+- A taker who had yet to speak names another landing. A rival who names another landing chooses
+  their order from the words spoken, as if unpaid, so Tião or Jaci may still come to yours.
 - The report marks a deal as betrayed exactly when the taker delivered a basket to its landing, and
   their word is then broken too. Dona Zefa never betrays one. A rival whom you betray is in no later
   deal.
-- A rival weighs an offer or an answer before your real choice is asked for, from the public board
-  and their own secrets. That your grove has no other say in it is only tested, and so is when they
-  offer and which fees they take.
-- Trust, and the record from which ripe palms are estimated, follow from what each picker really
-  did. Turning that record into an estimate is only tested.
-- The dawn screen depends only on what's public and what's yours, so it can't show a rival's real
-  palms. The other screens have no such proof, but the rivals' groves are private to `season`, so a
-  screen that reads one doesn't compile.
+
+Secrets:
+- The rivals offer, answer and commit before your real choice is asked for, and the morning is
+  settled with the orders that they committed to.
+- A rival decides from what's public, their own palms and baskets, and their own luck. They're never
+  given your real palms. That your palms can't sway them in some roundabout way, such as through
+  their luck, is only tested.
+- The screen that opens each morning depends only on what's public and what's yours, so it can't
+  show a rival's real palms. The other screens have no such proof, but the rivals' groves are private
+  to the module `season`, so a screen that reads one doesn't compile.
 
 ## What's only tested or checked
 
 - Reading commands and printing the tables are tested. A [referee](src/referee.tests), who shares no
   code with the game, follows whole seasons from the screen. It works out again the speeches' order,
   the standings, the prospects, the prices, the earnings, the deals and the final table.
+- That a speech spells its word correctly, and promises no more, is tested for every word there is.
 - The rivals' estimates, forecasts and habits are tested, as is that a forecast follows replies to
   replies. An earlier speaker's answer to your offer is tested against a search of every order.
 - That listening pays is measured, on the seeds above. `stet test --scripts` checks the figures for
