@@ -37,3 +37,31 @@ No bug found. A `/` below separates typed lines.
 5. **`4 b pay Dona Zefa 30` and `4 b pay jaci R$30` are refused,** though the screens write the name
    and the fee that way. The first is told to give "a name and a whole fee", which it did. Nothing is
    lost, since the line is asked for again.
+
+## 2027-01-08, at ac6a937
+No bug found. This review looked where the one above didn't, and its five points still stand.
+
+### What was tried
+- The rivals' choices, in 1,500 seasons (15,589 mornings). A separate model, written after reading
+  the code, predicted every speech, offer, answer and order. 2,194 fees were at a cost above zero or
+  R$1 over it. The model read the rivals' palms and whims from a scratch copy that prints them, and
+  the committed program printed the same seasons otherwise.
+- Estimates of ripe palms in those seasons. Each was possible given the climbs reported, and on
+  average they were within 0.01 of a palm of the truth.
+- Eleven more players, on seeds 0 to 399 and 5000 to 5399, in search of a cheap way to win: empty
+  threats, announcing nothing, one landing all season, and changing landing after hearing everyone.
+  None that ignores the rivals won more than 113 of 400, and the best won 172, against the
+  listener's 169.
+- A real terminal, with Ctrl-D, Ctrl-C, erasing and typing ahead. Also CRLF, a byte-order mark, no
+  final newline, invisible characters, other kinds of digits, bad options, closed input and a full
+  disk. On 100 seeds, seasons of 1, 5 and 12 mornings had the same weather and opening prices.
+
+### For the owner to decide
+1. **Jaci often keeps her word when a lie would pay her well.** With `--seed 158 --mornings 1`,
+   after `4 b / same`, she says and does 3 Acará. By her own forecast that earns R$99, and 3 Combu
+   earns R$171. She stays because crowding Acará is better for her lead. She passed up a gain above
+   her threshold on 2,490 of the 14,052 mornings when she kept her word. NOTES.md says that she
+   "breaks her word to gain more than R$25", and that "what the others would lose" doesn't count,
+   which read alone rules this out. It isn't listed as a bug, since NOTES.md also has her play for
+   the lead, and README.md allows her only her best order or her word. So the gain is needed for a
+   lie, but isn't enough. Settle this with point 4 above: either the sentence or Jaci should change.
