@@ -553,3 +553,52 @@ test "a betrayed rival who speaks before you turns down any fee, for any landing
     expect output.contains("\"3 belem\")\nJaci turns down your R$200.\n")
   })
 }
+
+// What the table at the second question shows at each landing for this many palms.
+fn prospects_for(output: Str, palms: Int) -> List<Text> {
+  Landing.all.map(landing => row_after(output, "in secret", landing.title)[palms])
+}
+
+test "the table and \"look\" split the load of a rival who is paid to leave" with scenarios {
+  shown = """
+      Palms climbed    0      1      2      3      4      5      6
+      Acará          R$0  R$117  R$202  R$255  R$276  R$265  R$222
+      Belém          R$0   R$41   R$58   R$51   R$20  -R$35  -R$42
+      Combu          R$0   R$93  R$146  R$159  R$132   R$65  -R$42
+
+    Jaci is paid to leave Acará, so that load is split between the other two landings.
+
+    What do you really do?
+    """
+
+  with_game(() => {
+    output = transcript("4 a pay jaci 60\nlook\nsame\n", "--seed 7 --mornings 4")
+    expect prospects_for(output, 4) == ["R$276", "R$20", "R$132"]
+    expect output.count(shown) == 2
+    expect conduct(output, "Jaci") == "4 Acará 4 Belém BROKEN" and earned(output, "You") == 276
+  })
+}
+
+test "a leaver's store is split too, and the odd basket goes to the first landing" with scenarios {
+  with_game(() => {
+    output = transcript("2 a\nsame\n4 a pay jaci 60\n", "--seed 60 --mornings 4")
+    (_, some(morning)) = output.cut_text("=== Morning 2") else panic("there's a second morning")
+    expect row_after(morning, "Picker", "Jaci")[2] == "1"
+    expect morning.contains("I'm thinking 3 palms for Acará.")
+    expect prospects_for(morning, 4) == ["R$300", "R$44", "R$84"]
+  })
+}
+
+test "the table goes by words alone after any other offer" with scenarios {
+  with_game(() => {
+    turned_down = crowded_season("4 b pay jaci 14\nlook\n")
+    expect prospects_for(turned_down, 4) == ["R$196", "-R$28", "R$92"]
+    for output in [
+      turned_down,
+      second_morning("1 a pay zefa 200\nlook\n"),
+      offered_morning("3 b deal\nlook\n"),
+    ] {
+      expect not output.contains(" is paid to leave ")
+    }
+  })
+}
