@@ -177,6 +177,21 @@ test "the referee agrees with a long season of every kind of deal" with scenario
   })
 }
 
+test "the referee agrees with a long season of paying rivals to leave each landing" with scenarios {
+  turns = List.filled_by(60, at => Turn {
+    word: Word { climbs: 2, landing: Landing.all[at % 3] },
+    deed: none,
+    hold: 0,
+    rival: if at % 4 == 0 { :tiao } else { :jaci },
+    fee: 200,
+  })
+
+  with_game(() => {
+    output = play_refereed(7, turns)
+    for landing in Landing.all { expect output.contains(" is paid to leave {landing.title},") }
+  })
+}
+
 test "Dona Zefa doesn't promise to deliver baskets that she then lets spoil" with scenarios {
   with_game(() => {
     // On the second morning she has six baskets in store, and sells only five.

@@ -195,16 +195,35 @@ fn Referee.check_answer(edit self, lines: [Str]) {
 // `screen` is all that a morning prints before it asks for your real choice.
 pub fn Referee.check_words(edit self, screen: Str, your_word: Trip) {
   @words = [your_word]
-  var promised = [0; 3]
   for seat in 1..4 {
     speeches = screen.lines().filter(line => line.starts_with("{names[seat]}: "))
     expect speeches.size == 1
-    word = word_in(speeches[0])
-    @words.push(word)
-    promised[word.landing] += 2 * word.climbs + @accounts[seat].stored
+    @words.push(word_in(speeches[0]))
   }
 
   @check_answer(screen.lines())
+  @check_prospects(screen)
+}
+
+// The table counts each rival's baskets at the landing that they named. Those of one who is paid to
+// leave it are dealt out to the other two in turn, and a line says so.
+fn Referee.check_prospects(self, screen: Str) {
+  var promised = [0; 3], notes = List<Text>()
+  for seat in 1..4 {
+    word = @words[seat]
+    is_leaving = @deal is some(deal) and deal.taker == seat and deal.landing == word.landing
+    places = [0, 1, 2].filter(landing => (landing == word.landing) != is_leaving)
+    for basket in 0..2 * word.climbs + @accounts[seat].stored {
+      promised[places[basket % places.size]] += 1
+    }
+
+    if is_leaving {
+      leaving = "{names[seat]} is paid to leave {landings[word.landing]}"
+      notes.push("{leaving}, so that load is split between the other two landings.")
+    }
+  }
+
+  expect screen.lines().filter(line => line.contains(" is paid to ")).map(line => Text(line)) == notes
   for landing, title in landings {
     expect row(screen, title) == List.filled_by(@most_climbs() + 1, climbs => {
       var landed = copy promised
