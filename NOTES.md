@@ -25,6 +25,8 @@
 15. Offers and answers are made without seeing my real palms or my real choice.
 16. A rival who named my landing and took my fee delivers nothing there.
 17. An offer that's turned down changes no word, order or purse.
+18. The table of what I'd earn uses only what's public and what's mine, and never a rival's real
+    choice.
 
 ## Other rules
 src/help.txt has the rules that the game prints. These are the rest.
@@ -74,8 +76,10 @@ src/help.txt has the rules that the game prints. These are the rest.
 - Your announcement stands whatever the answer, and you can offer more than your purse holds.
 - A rival's name can be shortened like a landing's, and `dona` will do for `zefa`.
 - Tião and Jaci betray a deal only as they'd break any word, and Dona Zefa never does. Forecasts go
-  by words and trust alone, and the table of what you'd earn by words, even after a rival is paid
-  to leave the landing that they named.
+  by words and trust alone, even after a rival is paid to leave the landing that they named.
+- The table of what you'd earn counts such a rival's announced load, with their store, at the other
+  two landings, half at each. An odd basket goes to the first of them, in the order Acará, Belém,
+  Combu. A line under the table says that the load is split, even if it's empty.
 - A betrayal is a broken word, and halves trust just once. Breaking a word in another way betrays no
   deal, and the payer promises nothing beyond their word.
 - Earned, and the table that `look` prints, leave fees out. The final table's Fees are those

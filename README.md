@@ -32,6 +32,9 @@ You can pay any rival, even after hearing where they're going. One who named you
 the fee really stays away, even if that breaks their word. Dona Zefa turns down any fee that would
 have her break hers.
 
+Once a rival is paid to leave, the table of what you'd earn splits their load between the other two
+landings. That split is a guess: they'll really go to just one, and may bring more or less.
+
 ## How hard the rivals are
 
 It pays to listen. Two simple players honestly climb N palms each morning. The habit player goes to

@@ -107,12 +107,14 @@ pub fn Board.your_expected_trip(self, seat: Seat) -> Word? {
 }
 
 // What the others would deliver if each did just as they said, and held nothing back.
-pub fn Board.promised_supply(self, seat: Seat) -> Supply {
+// `leaver` is paid to leave the landing that they named, and could go to either of the other two.
+pub fn Board.promised_supply(self, seat: Seat, leaver: Seat? = none) -> Supply {
   var supply = Supply {}
   for other in Seat.all {
     if other != seat and @word(other) is some(word) {
       order = Order { climbs: word.climbs, landing: word.landing }
-      supply = supply.plus(@estimated_means(other).split(order).load)
+      load = @estimated_means(other).split(order).load
+      supply = if other == leaver { supply.plus_elsewhere(load) } else { supply.plus(load) }
     }
   }
 

@@ -1,5 +1,5 @@
 // A deal: one picker pays another to stay away from the landing that the payer announced.
-import ./board { Seat }
+import ./board { Board, Seat }
 import ./market { Landing }
 import ./reputation { Word }
 import ./rivals { Rival }
@@ -11,6 +11,11 @@ pub data Deal { payer: Seat, taker: Seat, landing: Landing, fee: Fee }
 // The landing that this seat is paid to stay away from, if any.
 pub fn Deal.barred_for(self, seat: Seat) -> Landing? {
   if @taker == seat { @landing } else { none }
+}
+
+// The taker, if they're paid to leave the very landing that they named.
+pub fn Deal.leaver(self, heard: Board) -> Seat? {
+  if heard.word(@taker)?.landing == @landing { @taker } else { none }
 }
 
 // What you can add to your announcement.

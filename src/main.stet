@@ -25,8 +25,8 @@ Options is cli.Cli {}
 type Quit {}
 
 // Asks until the player types a plan, and deals with the other commands and mistakes on the way.
-// `heard` has the words that have been spoken so far.
-fn ask(question: Str, heard: Board, means: Means) -> Plan {
+// `heard` has the words that have been spoken so far, and `deal` is any that has been struck.
+fn ask(question: Str, heard: Board, means: Means, deal: Deal?) -> Plan {
   // The first plan that you type is the answer, just as it was parsed.
   claim if succeeds {
     last commands.parse returned :plan(typed) and typed == result
@@ -44,7 +44,7 @@ fn ask(question: Str, heard: Board, means: Means) -> Plan {
 
     match command {
       :plan(plan) => return plan
-      :look => Console.print(screens.prospects(heard, means))
+      :look => Console.print(screens.prospects(heard, means, deal))
       :help => Console.print(help_text)
       :quit => fail Quit {}
     }
@@ -69,7 +69,7 @@ fn ask_word(heard: Board, means: Means, offer: Deal?) -> (Word, Bargain?) {
   claim if succeeds { result.1?.obstacle(result.0, offer) is none }
 
   loop {
-    match ask("What do you announce? (palms and landing, as in \"3 belem\")", heard, means) {
+    match ask("What do you announce? (palms and landing, as in \"3 belem\")", heard, means, none) {
       :order(order) if order.hold == 0 =>
         return (Word { climbs: order.climbs, landing: order.landing }, none)
       :order(_) =>
@@ -93,7 +93,7 @@ spec fn is_meant(plan: Plan, word: Word, order: Order) -> Bool {
   }
 }
 
-fn ask_order(word: Word, heard: Board, means: Means) -> Order {
+fn ask_order(word: Word, heard: Board, means: Means, deal: Deal?) -> Order {
   // You're only asked again if what you typed isn't allowed.
   claim before ask(_) {
     every ask(_) returned plan {
@@ -109,6 +109,7 @@ fn ask_order(word: Word, heard: Board, means: Means) -> Order {
       "What do you really do? (\"same\", or as in \"2 combu hold 1\")",
       heard,
       means,
+      deal,
     ) {
       :order(order) => order
       :same(hold) => Order { climbs: word.climbs, landing: word.landing, hold }
@@ -187,8 +188,8 @@ fn play_morning(edit season: Season) {
   for rival in season.speakers_before_you() { print_answer(rival, bargain, sealed.deal) }
   print_speeches(season.speakers_after_you(), sealed.board, bargain, sealed.deal)
   Console.print("\nThe rivals have made their real choices, in secret.")
-  Console.print(screens.prospects(sealed.board, season.your_means()))
-  order = ask_order(word, sealed.board, season.your_means())
+  Console.print(screens.prospects(sealed.board, season.your_means(), sealed.deal))
+  order = ask_order(word, sealed.board, season.your_means(), sealed.deal)
   Console.print(screens.market_report(season.settle(sealed, order)))
 }
 

@@ -495,7 +495,9 @@ test "a rival who named your landing takes your fee, breaks their word and keeps
   with_game(() => {
     output = crowded_season("4 b pay jaci 15\nsame\n")
     expect is_only_reply(output, "Jaci takes your R$15.")
-    expect row_after(output, "in secret", "Belém")[4] == "-R$28"
+
+    // The table has 30 baskets at Belém, and Jaci's 8 elsewhere.
+    expect referee.number(prospects_for(output, 4)[1]) == 8 * (103 - 3 * 30 - 8) - 4 * 15
     expect conduct(output, "Jaci") == "4 Belém 3 Acará BROKEN"
     expect Seat.all.map(seat => earned(output, seat.title)) == [92, 115, 92, 219]
     expect ends_report(output, "You paid Jaci R$15 to stay away from Belém: kept.")

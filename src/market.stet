@@ -72,6 +72,17 @@ pub fn Supply.plus(self, load: Load) -> Supply {
   Supply { baskets }
 }
 
+// Adds half of the load at each landing but its own. An odd basket goes to the first of them.
+pub fn Supply.plus_elsewhere(self, load: Load) -> Supply {
+  [first, second] =
+    Landing.all.filter(landing => landing != load.landing) else panic("there are three landings")
+
+  var baskets = @baskets
+  baskets[Int(first)] += load.size().ceil_div(2)
+  baskets[Int(second)] += load.size() / 2
+  Supply { baskets }
+}
+
 pub fn Day.prices(self, landing: Landing, supply: Supply) -> Prices {
   // Nobody pays to give fruit away, and fruit never gains by being old.
   claim 0 < result.day_old < result.fresh

@@ -223,7 +223,8 @@ fn Referee.check_prospects(self, screen: Str) {
     }
   }
 
-  expect screen.lines().filter(line => line.contains(" is paid to ")).map(line => Text(line)) == notes
+  expect screen.lines().filter(line => line.contains(" is paid to ")).map(line => Text(line))
+    == notes
   for landing, title in landings {
     expect row(screen, title) == List.filled_by(@most_climbs() + 1, climbs => {
       var landed = copy promised

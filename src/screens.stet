@@ -128,8 +128,10 @@ pub fn answer(rival: Rival, fee: Fee, is_taken: Bool) -> Text {
 }
 
 // It uses only what was said aloud, so it gives away nothing of the rivals' real choices.
-pub fn prospects(board: Board, means: Means) -> Text {
-  outlook = board.outlook(means, board.promised_supply(:you))
+// `deal` is the one that has been struck this morning.
+pub fn prospects(board: Board, means: Means, deal: Deal?) -> Text {
+  leaver = deal?.leaver(board)
+  outlook = board.outlook(means, board.promised_supply(:you, leaver))
   var rows: List<List<Text>> = [["Palms climbed"]]
   for landing in Landing.all { rows.push([landing.title]) }
   for climbs in 0..=means.most_climbs() {
@@ -140,7 +142,13 @@ pub fn prospects(board: Board, means: Means) -> Text {
   }
 
   heading = "If they keep their word, and nobody holds fruit back, you would earn:"
-  "{heading}\n\n{columns("lrrrrrrr", rows)}\n"
+  var parts: List<Text> = [heading, columns("lrrrrrrr", rows)]
+  if deal is some(struck) and leaver is some(seat) {
+    leaving = "{seat.title} is paid to leave {struck.landing.title}"
+    parts.push("{leaving}, so that load is split between the other two landings.")
+  }
+
+  parts.join("\n\n") + "\n"
 }
 
 pub fn refusal(reason: Refusal) -> Text {

@@ -58,7 +58,7 @@ test "the prospects take the rivals at their word, and count everyone's stored f
   }
 
   board.reputations[Int(Seat.jaci)].stored = 2
-  expect prospects(board, Means { weather: :rain, ripe: 5, stored: 1 }) == """
+  expect prospects(board, Means { weather: :rain, ripe: 5, stored: 1 }, none) == """
     If they keep their word, and nobody holds fruit back, you would earn:
 
       Palms climbed     0      1      2
