@@ -114,6 +114,8 @@ Deals (when a rival offers, and which fees they take, are only tested):
 - An offer of yours that's turned down changes no word, order or purse.
 - A rival who had named your landing and takes your fee delivers nothing there. That paying a rival
   who has spoken changes no later speech is only tested.
+- The count behind the table has each announced load, with its store, at the landing named, and a
+  leaver's split between the other two. Telling it who is leaving is only tested, as is the table.
 - A taker who had yet to speak names another landing. A rival who names another landing chooses
   their order from the words spoken, as if unpaid, so Tião or Jaci may still come to yours.
 - The report marks a deal as betrayed exactly when the taker delivered a basket to its landing, and
@@ -126,6 +128,8 @@ Secrets:
 - A rival decides from what's public, their own palms and baskets, and their own luck. They're never
   given your real palms. That your palms can't sway them in some roundabout way, such as through
   their luck, is only tested.
+- The table of what you'd earn, at either question, is made from just what's public and your own
+  palms and baskets. It's never given a rival's real choice.
 - The screen that opens each morning depends only on what's public and what's yours, so it can't
   show a rival's real palms. The other screens have no such proof, but the rivals' groves are private
   to the module `season`, so a screen that reads one doesn't compile.

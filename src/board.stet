@@ -106,9 +106,29 @@ pub fn Board.your_expected_trip(self, seat: Seat) -> Word? {
   Word { climbs: reply.climbs, landing: reply.landing }
 }
 
+// A picker's announced load counts at the landing that they named. A leaver's counts at the other
+// two, and the larger half is at Acará, or at Belém if they are leaving Acará.
+spec fn Board.counted_at(self, landing: Landing, seat: Seat, is_leaving: Bool) -> Int {
+  word = @word(seat) else return 0
+  baskets = 2 * Int(word.climbs) + @reputation(seat).stored
+  if landing == word.landing {
+    return if is_leaving { 0 } else { baskets }
+  }
+
+  if not is_leaving { return 0 }
+  is_first = landing is :acara or (landing is :belem and word.landing is :acara)
+  if is_first { baskets - baskets / 2 } else { baskets / 2 }
+}
+
 // What the others would deliver if each did just as they said, and held nothing back.
 // `leaver` is paid to leave the landing that they named, and could go to either of the other two.
 pub fn Board.promised_supply(self, seat: Seat, leaver: Seat? = none) -> Supply {
+  claim every landing: Landing {
+    result.at(landing) == Seat.all.sum(other => {
+      if other == seat { 0 } else { @counted_at(landing, other, other == leaver) }
+    })
+  }
+
   var supply = Supply {}
   for other in Seat.all {
     if other != seat and @word(other) is some(word) {

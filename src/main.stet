@@ -168,6 +168,18 @@ fn play_morning(edit season: Season) {
     }
   }
 
+  // Every table, including those that "look" prints, is made from your means, the words spoken so
+  // far and any deal that has been struck.
+  claim before screens.prospects(heard, means, deal) {
+    is_public = if Season.commit called {
+      any Season.commit returned sealed { heard == sealed.board and deal == sealed.deal }
+    } else {
+      heard == (old season).board and deal is none
+    }
+
+    is_public and means == (old season).your_means()
+  }
+
   // The rivals are given just the bargain that you typed.
   claim before Season.commit(_, _, bargain) { last ask_word returned said and said.1 == bargain }
 
