@@ -619,3 +619,37 @@ test "the table goes by words alone after any other offer" with scenarios {
     }
   })
 }
+
+const first_question = "What do you announce? (palms and landing, as in \"3 belem\")\n"
+
+test "paying a rival who has named another landing is refused, and changes nothing" with scenarios {
+  with_game(() => {
+    rest = "0 a\n1 c\n" + "1 b\nsame\n".repeat(10)
+    output = transcript("3 a deal\n5 c\n0 a pay tiao 200\n{rest}", "--seed 2738")
+    refusal = "Tião has named Combu, so there's nothing to pay for.\n{first_question}"
+    expect output.count(refusal) == 1 and output.contains("The season is over")
+    expect output.replace(refusal, "") == transcript("3 a deal\n5 c\n{rest}", "--seed 2738")
+  })
+}
+
+test "a rival's offer still stands after your own is refused" with scenarios {
+  with_game(() => {
+    output = offered_morning("3 b pay jaci 10\n3 b deal\nsame\n")
+    expect output.contains("Jaci has named Acará, so there's nothing to pay for.\n{first_question}")
+    expect Seat.all.map(seat => final_money(output, seat.title))
+      == ["R$147 R$30", "R$45 -R$30", "R$90 R$0", "R$75 R$0"]
+  })
+}
+
+test "a bad fee, two deals or the wrong question is refused before a needless fee" with scenarios {
+  (input, mistake) = each(
+    ("3 b pay jaci 201\n", Mistake.bad_fee),
+    ("3 b deal pay jaci 10\n", Mistake.two_deals),
+    ("3 b\n3 b pay jaci 10\n", Mistake.misplaced_deal),
+  )
+
+  with_game(() => {
+    output = offered_morning(input)
+    expect output.contains(mistake.message) and not output.contains(" has named ")
+  })
+}
