@@ -89,6 +89,8 @@ test "\"same\" keeps your word at every landing" with scenarios {
   })
 }
 
+const first_question = "What do you announce? (palms and landing, as in \"3 belem\")\n"
+
 // Types a line, and returns what the game prints in reply, up to `ending`.
 fn reply(game: HostProcess, line: Str, ending: Str) -> Text {
   seen = game.stdout().size
@@ -121,8 +123,13 @@ fn play_refereed(seed: Int, turns: [Turn]) -> Text {
   for at, turn in turns {
     referee.check_dawn(screen)
     word = trip_of(turn.word)
-    said =
-      referee.announce(word, turn.would_take, Int(turn.rival.seat), turn.fee.map(fee => Int(fee)))
+    seat = Int(turn.rival.seat)
+    var said = referee.announce(word, turn.would_take, seat, turn.fee.map(fee => Int(fee)))
+    if referee.refusal(screen) is some(reason) {
+      expect reply(game, said, "What do you") == "{reason}\n{first_question}"
+      said = referee.announce(word, turn.would_take, seat, none)
+    }
+
     referee.check_words(screen + reply(game, said, "What do you really do?"), word)
 
     var deed = trip_of(turn.deed else turn.word)
@@ -619,8 +626,6 @@ test "the table goes by words alone after any other offer" with scenarios {
     }
   })
 }
-
-const first_question = "What do you announce? (palms and landing, as in \"3 belem\")\n"
 
 test "paying a rival who has named another landing is refused, and changes nothing" with scenarios {
   with_game(() => {

@@ -173,6 +173,15 @@ pub fn Referee.announce(edit self, word: Trip, would_take: Bool, seat: Int, fee:
   word.text()
 }
 
+// Why the game has to refuse the line from `announce`, if it does. `dawn` has the earlier speeches.
+pub fn Referee.refusal(self, dawn: Str) -> Text? {
+  bid = try @bid
+  name = names[bid.taker]
+  named = word_in(try dawn.lines().first_where(line => line.starts_with("{name}: "))).landing
+  if named == bid.landing { return none }
+  "{name} has named {landings[named]}, so there's nothing to pay for."
+}
+
 // Your offer is answered once. A rival who has spoken answers straight away. Any other answers just
 // before their speech, and names another landing if they take the fee.
 fn Referee.check_answer(edit self, lines: [Str]) {

@@ -325,6 +325,11 @@ pub fn Season.commit(self, your_word: Word, bargain: Bargain? = none) -> Commitm
 
   claim result.fits_deal()
 
+  // No fee of yours goes to a rival who had already named another landing.
+  claim if result.deal is some(deal) and @board.word(deal.taker) is some(said) {
+    said.landing == your_word.landing
+  }
+
   // A taker who had yet to speak names another landing.
   claim if result.deal is some(deal) and @board.word(deal.taker) is none {
     result.board.word(deal.taker)?.landing != deal.landing
