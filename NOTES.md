@@ -27,6 +27,7 @@
 17. An offer that's turned down changes no word, order or purse.
 18. The table of what I'd earn uses only what's public and what's mine, and never a rival's real
     choice.
+19. No fee of mine goes to a rival who had already named another landing.
 
 ## Other rules
 src/help.txt has the rules that the game prints. These are the rest.
@@ -67,12 +68,10 @@ src/help.txt has the rules that the game prints. These are the rest.
 - A later speaker answers your offer in their turn to speak. They accept just when the fee is more
   than staying away costs them, by their own forecast and measure. That's nothing if they meant to
   go elsewhere.
-- A rival who has spoken answers straight after your announcement, by the same test, and makes no
-  second speech. If they named another landing, staying away costs nothing, and they choose their
-  order as they would have without the deal.
-- If they named yours, it costs the worth of their best order anywhere, less that of their best at
-  another landing, from the words so far, including yours. Lost trust isn't counted. If they accept,
-  they commit to their best order at another landing once everyone has spoken.
+- A rival who has named your landing answers straight after your announcement, by the same test, and
+  makes no second speech. Staying away costs the worth of their best order anywhere, less that of
+  their best at another landing, from the words so far, including yours. Lost trust isn't counted.
+  If they accept, they commit to their best order at another landing once everyone has spoken.
 - Your announcement stands whatever the answer, and you can offer more than your purse holds.
 - A rival's name can be shortened like a landing's, and `dona` will do for `zefa`.
 - Tião and Jaci betray a deal only as they'd break any word, and Dona Zefa never does. Forecasts go
@@ -86,6 +85,8 @@ src/help.txt has the rules that the game prints. These are the rest.
   received less those paid.
 - Refused: `deal` with no offer, or with the landing that you're to stay away from; `pay` with a bad
   name or fee; both in one line; either at the second question.
+- If none of those applies, `pay` is refused when that rival has already named a landing other than
+  the one in your line, even if they won't deal with you. Any offer to you still stands.
 
 ### How hard the rivals are
 Two kinds of player measure this, each with a number N from 1 to 6. Every morning they announce N

@@ -28,9 +28,9 @@ Watch the forecast: fruit held for a feast or a rainy morning can pay, and so ca
 In a deal, one picker pays another to stay away from the landing that the payer announced. The fee
 moves even if the taker goes there anyway, but a rival whom you betray never deals again.
 
-You can pay any rival, even after hearing where they're going. One who named your landing and takes
-the fee really stays away, even if that breaks their word. Dona Zefa turns down any fee that would
-have her break hers.
+You can pay a rival who has yet to speak, or one who has named your landing. One who named it and
+takes the fee really stays away, even if that breaks their word. Dona Zefa turns down any fee that
+would have her break hers.
 
 Once a rival is paid to leave, the table of what you'd earn splits their load between the other two
 landings. That split is a guess: they'll really go to just one, and may bring more or less.
@@ -111,13 +111,14 @@ Deals (when a rival offers, and which fees they take, are only tested):
   or not the deal is kept.
 - There's a deal only if you took the morning's offer, or the rival took yours, and it's on the terms
   that were offered. It's always about the landing that the payer named.
+- No fee of yours goes to a rival who had already named another landing.
 - An offer of yours that's turned down changes no word, order or purse.
 - A rival who had named your landing and takes your fee delivers nothing there. That paying a rival
   who has spoken changes no later speech is only tested.
 - The count behind the table has each announced load, with its store, at the landing named, and a
   leaver's split between the other two. Telling it who is leaving is only tested, as is the table.
-- A taker who had yet to speak names another landing. A rival who names another landing chooses
-  their order from the words spoken, as if unpaid, so Tião or Jaci may still come to yours.
+- A taker who had yet to speak names another landing. They then choose their order from the words
+  spoken, as if unpaid, so Tião or Jaci may still come to yours.
 - The report marks a deal as betrayed exactly when the taker delivered a basket to its landing, and
   their word is then broken too. Dona Zefa never betrays one. A rival whom you betray is in no later
   deal.

@@ -22,15 +22,18 @@ pub fn Deal.leaver(self, heard: Board) -> Seat? {
 pub type Bargain = accept | pay(Rival, Fee)
 
 // Why a bargain can't be made this morning.
-pub type Obstacle = no_offer | same_landing(Landing)
+pub type Obstacle = no_offer | same_landing(Landing) | named_another(Rival, Landing)
 
-// `offer` is what a rival has offered you.
-pub fn Bargain.obstacle(self, word: Word, offer: Deal?) -> Obstacle? {
+// `heard` has the words of those who spoke before you, and `offer` is what one has offered you.
+pub fn Bargain.obstacle(self, word: Word, heard: Board, offer: Deal?) -> Obstacle? {
   match self {
     :accept => {
       offered = offer else return :no_offer
       if word.landing == offered.landing { :same_landing(offered.landing) } else { none }
     }
-    :pay(_, _) => none
+    :pay(rival, _) => {
+      said = try heard.word(rival.seat)
+      if said.landing == word.landing { none } else { :named_another(rival, said.landing) }
+    }
   }
 }

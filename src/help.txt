@@ -26,8 +26,8 @@ they'll supply. Anyone may lie. The rivals then commit, and you choose for real.
   payer announced. A taker who has yet to speak must announce another landing.
   A rival may offer you R$30, or you can offer zefa, tiao or jaci R$1 to R$200,
   which they take if it's more than staying away costs them. One deal a morning.
-- You can also pay a rival who has spoken. One who named your landing and takes
-  the fee really stays away, though the report still judges the word they gave.
+- You can also pay a rival who has spoken, if they named your landing. One who
+  takes the fee really stays away, though the report still judges their word.
   Dona Zefa turns down any fee that would have her break her word.
 - The fee moves when the boat arrives, even if the taker delivers there after
   all. That's betrayal, and a rival whom you betray never deals with you again.

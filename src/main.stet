@@ -66,7 +66,7 @@ fn ask_word(heard: Board, means: Means, offer: Deal?) -> (Word, Bargain?) {
     last ask returned plan and is_announced(plan, result.0, result.1)
   }
 
-  claim if succeeds { result.1?.obstacle(result.0, offer) is none }
+  claim if succeeds { result.1?.obstacle(result.0, heard, offer) is none }
 
   loop {
     match ask("What do you announce? (palms and landing, as in \"3 belem\")", heard, means, none) {
@@ -76,7 +76,7 @@ fn ask_word(heard: Board, means: Means, offer: Deal?) -> (Word, Bargain?) {
         Console.print("Announce just the palms and the landing. You can hold baskets later.")
       :same(_) => Console.print("You haven't announced anything yet this morning.")
       :bargain(word, bargain) => {
-        reason = bargain.obstacle(word, offer) else return (word, bargain)
+        reason = bargain.obstacle(word, heard, offer) else return (word, bargain)
         Console.print(screens.obstacle(reason))
       }
     }

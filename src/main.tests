@@ -246,7 +246,7 @@ test "the rules give the numbers that the game is played by" {
 }
 
 test "the rules say that you can pay an earlier speaker, but can't buy Dona Zefa's word" {
-  expect rules_say("You can also pay a rival who has spoken.")
+  expect rules_say("You can also pay a rival who has spoken, if they named your landing.")
   expect rules_say("Dona Zefa turns down any fee that would have her break her word.")
 }
 
@@ -538,22 +538,24 @@ test "an earlier speaker answers before any later speech" with scenarios {
 
 test "paying an earlier speaker declines another rival's offer" with scenarios {
   with_game(() => {
-    output = offered_morning("3 b pay jaci 10\nsame\n")
-    expect is_only_reply(output, "Jaci takes your R$10.") and not output.contains(" paid you ")
-    expect conduct(output, "Jaci") == "5 Acará 5 Acará kept"
-    expect ends_report(output, "You paid Jaci R$10 to stay away from Belém: kept.")
+    output = transcript("2 b pay tiao 200\nsame\n", "--seed 241 --mornings 1")
+    expect output.contains("Jaci offers you R$30 to stay away from Acará.")
+    expect is_only_reply(output, "Tião takes your R$200.") and not output.contains(" paid you ")
+    expect conduct(output, "Tião") == "5 Belém 3 Acará BROKEN"
+    expect ends_report(output, "You paid Tião R$200 to stay away from Belém: kept.")
     expect Seat.all.map(seat => final_money(output, seat.title))
-      == ["R$107 -R$10", "R$75 R$0", "R$90 R$0", "R$85 R$10"]
+      == ["-R$54 -R$200", "R$365 R$0", "R$365 R$200", "R$165 R$0"]
   })
 }
 
 test "you can pay the very rival whose offer you decline" with scenarios {
   with_game(() => {
-    output = offered_morning("3 b pay zefa 1\nsame\n")
-    expect is_only_reply(output, "Dona Zefa takes your R$1.")
-    expect conduct(output, "Dona Zefa").ends_with("Acará kept")
-    expect final_money(output, "You") == "R$116 -R$1"
-    expect final_money(output, "Dona Zefa") == "R$76 R$1"
+    output = transcript("2 a pay jaci 200\nsame\n", "--seed 241 --mornings 1")
+    expect output.contains("Jaci offers you R$30 to stay away from Acará.")
+    expect is_only_reply(output, "Jaci takes your R$200.")
+    expect conduct(output, "Jaci") == "3 Acará 4 Belém BROKEN"
+    expect final_money(output, "You") == "-R$18 -R$200"
+    expect final_money(output, "Jaci") == "R$220 R$200"
   })
 }
 
@@ -568,13 +570,22 @@ test "a large fee to an earlier speaker shows in the final table" with scenarios
   })
 }
 
-test "a betrayed rival who speaks before you turns down any fee, for any landing" with scenarios {
+test "a betrayed rival who has spoken turns down any fee, unless it's refused first"
+    with scenarios {
   (landing, morning) = (each(Landing.all), each(2, 3, 5))
   with_game(() => {
     wait = "2 b\nsame\n".repeat(morning - 2)
     output = transcript("2 b deal\n2 a\n{wait}2 {landing.name} pay jaci 200\n", "--seed 241")
     expect ends_report(output, "Jaci paid you R$30 to stay away from Acará: BETRAYED.")
-    expect output.contains("\"3 belem\")\nJaci turns down your R$200.\n")
+    speech = output.lines().last_where(line => line.starts_with("Jaci: ")) else panic("she spoke")
+    named = Landing.all[referee.word_in(speech).landing]
+    answer = if named == landing {
+      "Jaci turns down your R$200."
+    } else {
+      "Jaci has named {named.title}, so there's nothing to pay for."
+    }
+
+    expect output.contains("{first_question}{answer}\n")
   })
 }
 

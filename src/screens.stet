@@ -163,6 +163,8 @@ pub fn obstacle(reason: Obstacle) -> Text {
   match reason {
     :no_offer => "Nobody has offered you a deal this morning."
     :same_landing(landing) => "To take the deal, announce a landing other than {landing.title}."
+    :named_another(rival, landing) =>
+      "{rival.seat.title} has named {landing.title}, so there's nothing to pay for."
   }
 }
 

@@ -294,7 +294,7 @@ pub spec fn Commitments.fits_deal(self) -> Bool {
 
 // The rivals hear your word, answer any offer of yours, finish speaking, and seal their orders.
 pub fn Season.commit(self, your_word: Word, bargain: Bargain? = none) -> Commitments {
-  proved require @is_at_dawn(), bargain?.obstacle(your_word, @offer) is none
+  proved require @is_at_dawn(), bargain?.obstacle(your_word, @board, @offer) is none
 
   // Each rival chooses an allowed order, from just the public board, the deal and their own
   // secrets.

@@ -333,19 +333,24 @@ type Bidding = named_another | leaves | would_have_to_lie
 // Offers fees on each side of the cost to a rival who has spoken, and says which rule applied.
 fn Season.check_bids(self, rival: Rival, word: Word) -> Bidding {
   said = @board.word(rival.seat) else panic("they have spoken")
-  named_yours = said.landing == word.landing
+  if said.landing != word.landing {
+    expect Bargain.pay(rival, 200).obstacle(word, @board, @offer)
+      == :named_another(rival, said.landing)
+    return :named_another
+  }
+
   view = @view_of(rival, @board.with_word(:you, word))
   away = search_orders(view, word.landing)
-  cost = if named_yours { view.value(search_orders(view, none)) - view.value(away) } else { 0 }
+  cost = view.value(search_orders(view, none)) - view.value(away)
   is_lie = away.climbs != said.climbs or away.hold < view.means.baskets(away.climbs)
-  is_bound = rival is :zefa and named_yours and is_lie
+  is_bound = rival is :zefa and is_lie
 
   plain = @commit(word)
   for fee in [1, cost, cost + 1, 200].filter_map(amount => Fee.of(amount)) {
     sealed = @commit(word, Bargain.pay(rival, fee))
     is_taken = fee > cost and not is_bound
     var orders = copy plain.orders
-    if is_taken and named_yours {
+    if is_taken {
       orders[Int(rival)] = search_orders(@view_of(rival, plain.board), word.landing)
     }
 
@@ -353,7 +358,7 @@ fn Season.check_bids(self, rival: Rival, word: Word) -> Bidding {
     expect sealed.board == plain.board and sealed.orders == orders
   }
 
-  if is_bound { :would_have_to_lie } else if named_yours { :leaves } else { :named_another }
+  if is_bound { :would_have_to_lie } else { :leaves }
 }
 
 test "an earlier speaker answers from the words so far, and commits after hearing all" {

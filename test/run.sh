@@ -21,12 +21,14 @@ expect_text out 'You paid Dona Zefa R$40'
 tail -n 6 out | tr -d 'R$,' | awk '/ of 1000 / { n++; fees += $(NF-7); if ($(NF-7) != 0) dealers++ }
   END { exit n != 4 || dealers < 2 || fees != 0 }'
 
-# Whoever is offered the largest fee, and whenever they speak, there's one answer each morning. A
-# taker who named your landing stays away, and Dona Zefa keeps every word.
-awk 'BEGIN { for (i = 0; i < 1000; i++) print "2 b pay " substr("ztj", i % 3 + 1, 1) " 200\nsame" }' > moves
+# Whoever is offered the largest fee, and whenever they speak, there's one answer or refusal each
+# morning. A taker who named your landing stays away, and Dona Zefa keeps every word. After a
+# refusal "2 b" is the announcement, and otherwise it's the order, and "same" is a harmless mistake.
+awk 'BEGIN { for (i = 0; i < 1000; i++) print "2 b pay " substr("ztj", i % 3 + 1, 1) " 200\n2 b\nsame" }' > moves
 "$PROGRAM" --seed 7 --mornings 1000 < moves > out
 expect_text out 'Dona Zefa turns down your R$200.'
-[ "$(grep -cF ' your R$200.' out)" = 1000 ]
+expect_text out 'nothing to pay for.'
+[ "$(grep -cF -e ' your R$200.' -e 'nothing to pay for.' out)" = 1000 ]
 tail -n 6 out | grep -q '^  Dona Zefa .* 1000 of 1000 '
 awk '/^  (Tião|Jaci) .* (kept|BROKEN) / { named[$1] = $3 }
   /^You paid / && named[$3] == "Belém" { paid++; if ($NF != "kept.") betrayed++ }
