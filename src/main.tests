@@ -669,3 +669,17 @@ test "a bad fee, two deals or the wrong question is refused before a needless fe
     expect output.contains(mistake.message) and not output.contains(" has named ")
   })
 }
+
+test "\"help\" warns that rivals stay at a crowded landing, as all three do here" with scenarios {
+  with_game(() => {
+    output = crowded_season("4 b\nhelp\nsame\n")
+    expect row_after(output, "boat comes in", "Baskets landed")[0] == "0"
+    expect Seat.all.map(seat => row_after(output, "boat comes in", seat.title)[3])
+      == List.filled(4, Text("Belém"))
+    expect Seat.all.map(seat => earned(output, seat.title)) == [-4, -5, -4, -3]
+
+    said = output.words().list().join(" ")
+    expect not said.contains("steer clear")
+    expect said.count("once they've named a landing they usually stay, even at a loss") == 2
+  })
+}
