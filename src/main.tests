@@ -229,6 +229,42 @@ test "the rules warn of just those rivals who lie to an honest player" with scen
   })
 }
 
+// What rivals did about the crowd that you made at a landing.
+data Crowding { put_off: Int = 0, stayed_at_a_loss: Int = 0, left: Int = 0 }
+
+// Each morning you say that you'll take six palms to the highest opening price. You take three.
+fn crowd_a_season(seed: Int, edit seen: Crowding) {
+  var season = Season(seed, 12)
+  while not season.is_over() {
+    landing =
+      Landing.all.max_by(at => season.board.today.opening(at)) else panic("there are landings")
+    uncrowded = season.commit(Word { climbs: 0, landing }).board
+    sealed = season.commit(Word { climbs: 6, landing })
+    heard = copy sealed.board
+    climbs = min(3, season.your_means().most_climbs())
+    for line in season.settle(sealed, Order { climbs, landing }).lines[1..] {
+      (seat, word) = (line.move.seat, line.move.word)
+      if word.landing != landing {
+        if uncrowded.word(seat)?.landing == landing { seen.put_off += 1 }
+        continue
+      }
+
+      // If everyone kept their word, this rival would lose money.
+      outlook = heard.outlook(heard.estimated_means(seat), heard.promised_supply(seat))
+      if outlook.earnings(Order { climbs: word.climbs, landing }) >= 0 { continue }
+      if line.move.order.landing == landing { seen.stayed_at_a_loss += 1 } else { seen.left += 1 }
+    }
+  }
+}
+
+test "the rules say what rivals really do about a crowd, before and after they speak" {
+  var seen = Crowding {}
+  for seed in 0..10 { crowd_a_season(seed, edit seen) }
+  expect seen.stayed_at_a_loss + seen.left >= 30
+  expect rules_say("they usually stay, even at a loss") == (seen.stayed_at_a_loss > 2 * seen.left)
+  expect rules_say("can put them off as they choose what to announce") == (seen.put_off > 0)
+}
+
 test "the rules give the numbers that the game is played by" {
   drops = Landing.all.map(landing => landing.drop).sorted()
   expect rules_say("You have {grove.palm_count} palms")
