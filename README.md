@@ -146,7 +146,8 @@ Secrets:
 - That listening pays is measured, on the seeds above. `stet test --scripts` checks the figures for
   the habit players with 4 and 5 palms and the listener with 4, and slow/wins.stet for all twelve.
   What deals are worth is measured too, and test/deals.stet checks those figures.
-- The figures in the printed rules, and their warnings of who lies, are tested against the game.
+- The figures in the printed rules, and their warnings of who lies and of staying in a crowd, are
+  tested against the game.
 - The odds of rain, heat and feasts are tested, as is that nobody's climbs change the weather or
   another's luck.
 - The built program is tested on seasons of 1,000 mornings, with and without deals, on huge and

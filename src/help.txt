@@ -18,7 +18,9 @@ they'll supply. Anyone may lie. The rivals then commit, and you choose for real.
 - Held baskets go out with your next load, at 75% of the fresh price. Half of
   them spoil on a hot night, and none survives a second night.
 - Rivals play for the lead, and will share a rich landing to cut the others'
-  price. They steer clear of one that's too crowded, as far as they believe you.
+  price. A crowd can put them off as they choose what to announce, as far as
+  they believe you. But once they've named a landing they usually stay, even at
+  a loss.
 - Breaking your word halves their trust. Holding baskets back doesn't break it.
 - Dona Zefa has never told a lie. Tião lies often. Jaci lies when it pays well,
   and more readily if you broke your word the morning before.
