@@ -719,3 +719,19 @@ test "\"help\" warns that rivals stay at a crowded landing, as all three do here
     expect said.count("once they've named a landing they usually stay, even at a loss") == 2
   })
 }
+
+test "Jaci keeps her word when holding more would pay her better than the lie" with scenarios {
+  with_game(() => {
+    output = transcript("6 a\nsame\n", "--seed 614")
+    expect row_after(output, "boat comes in", "Jaci").join(" ")
+      == "5 Combu 5 Combu kept 7 0 3 0 R$177"
+    expect Seat.all.map(seat => earned(output, seat.title)) == [258, 162, 177, 177]
+  })
+}
+
+test "a gain alone doesn't make Jaci lie, if keeping her word is best for her lead" with scenarios {
+  with_game(() => {
+    expect conduct(transcript("4 b\nsame\n", "--seed 158 --mornings 1"), "Jaci")
+      == "3 Acará 3 Acará kept"
+  })
+}
