@@ -125,6 +125,18 @@ pub fn Rival.commit(self, board: Board, secrets: Secrets, barred: Landing? = non
     result == @free_choice(board, secrets)
   }
 
+  // Unless she's paid to leave, Jaci lies only if she expects more for her purse than from every
+  // order that keeps her word: over R$25 more, or anything more after you broke yours.
+  claim if self is :jaci and not @has_named(board, barred) and board.word(:jaci) is some(said) {
+    own = board.outlook(secrets.means, board.forecast(:jaci))
+    margin = if board.reputation(:you).broke_last_word { 0 } else { 25 }
+    said.is_kept(result, secrets.means.split(result)) or every honest: Order {
+      if secrets.means.allows(honest) and said.is_kept(honest, secrets.means.split(honest)) {
+        own.value(result) > own.value(honest) + margin
+      }
+    }
+  }
+
   // Paid or not, Dona Zefa climbs what she said, and sells nowhere else.
   claim if self is :zefa {
     board.word(:zefa) is some(word) and word.is_kept(result, secrets.means.split(result))
