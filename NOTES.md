@@ -28,6 +28,8 @@
 18. The table of what I'd earn uses only what's public and what's mine, and never a rival's real
     choice.
 19. No fee of mine goes to a rival who had already named another landing.
+20. Unless she's paid to leave, Jaci lies only when she expects more for her purse than from every
+    order that keeps her word.
 
 ## Other rules
 src/help.txt has the rules that the game prints. These are the rest.
@@ -50,9 +52,12 @@ src/help.txt has the rules that the game prints. These are the rest.
 - One morning in five is rainy, and one in five is hot. One in four has a feast, which adds R$45 to
   one landing's opening price. Tomorrow's forecast is always right.
 - Nobody's climbs change the weather, or how soon another picker's palms ripen.
-- Tião bluffs about as often as he is trusted. Jaci breaks her word to gain more than R$25, or to
-  gain anything on the morning after you broke yours. Only her own gain counts for that, and not
-  what the others would lose.
+- Tião bluffs about as often as he is trusted.
+- Unless she's paid to leave, Jaci lies only when it pays: by more than R$25, or by anything on the
+  morning after you broke your word. That's counted from the order that keeps her word and is best
+  for her own purse, and leaves out what the others would lose.
+- A gain isn't enough, since her only possible lie is her best order for the lead. When she keeps
+  her word, she holds what's best for the lead.
 - A purse can go below zero. Baskets still stored at the end are worth nothing. A tie is shared.
 - A command can have any case and any kind of space, and an accent can be typed either way.
 - A line that is refused is asked for again, and costs nothing. `quit`, or the end of the input,
@@ -110,5 +115,5 @@ of the other two landings by the listener's rule. They never pay.
   landing that they were paid to stay away from. The chancer does that only when the table at the
   second question shows more for it than for their word.
 - Over the twelve-morning seasons with seeds 0 to 399, the listener, who declines every offer, wins
-  169. The taker gets from 600 to 2,000 offers, and wins more than the listener. The chancer wins
+  170. The taker gets from 600 to 2,000 offers, and wins more than the listener. The chancer wins
   more than the taker, and at most 260. The cheat wins fewer than the taker.

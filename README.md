@@ -43,12 +43,12 @@ rivals have said so far. [NOTES.md](NOTES.md) defines them exactly. Of 400 seaso
 
 | Seeds | Player | N = 1 | 2 | 3 | 4 | 5 | 6 |
 |-|-|-:|-:|-:|-:|-:|-:|
-| 0 to 399 | habit | 0 | 0 | 81 | 106 | 77 | 36 |
-| 0 to 399 | listener | 0 | 0 | 155 | 169 | 112 | 72 |
-| 1000 to 1399 | habit | 0 | 0 | 70 | 91 | 58 | 38 |
-| 1000 to 1399 | listener | 0 | 0 | 141 | 162 | 105 | 67 |
+| 0 to 399 | habit | 0 | 0 | 76 | 95 | 75 | 32 |
+| 0 to 399 | listener | 0 | 0 | 157 | 170 | 109 | 67 |
+| 1000 to 1399 | habit | 0 | 0 | 69 | 83 | 52 | 36 |
+| 1000 to 1399 | listener | 0 | 0 | 142 | 158 | 106 | 68 |
 
-Against the best listener on seeds 0 to 399, Dona Zefa wins 60, Tião 76 and Jaci 95. To measure
+Against the best listener on seeds 0 to 399, Dona Zefa wins 62, Tião 73 and Jaci 95. To measure
 again, which takes about 35 seconds on four cores:
 
     stet build slow/wins.stet -o tmp/wins
@@ -61,10 +61,10 @@ the gain away. These players are like the listener with N = 4, and play seeds 0 
 
 | Player | Deals | Wins |
 |-|-:|-:|
-| The listener declines every offer | 0 | 169 |
-| The taker takes every offer, and keeps each deal | 975 | 186 |
-| The chancer betrays a deal when the table shows more for that | 865 | 219 |
-| The cheat betrays every deal | 668 | 170 |
+| The listener declines every offer | 0 | 170 |
+| The taker takes every offer, and keeps each deal | 976 | 185 |
+| The chancer betrays a deal when the table shows more for that | 871 | 223 |
+| The cheat betrays every deal | 666 | 169 |
 
 To measure again, run `stet build test/deals.stet -o tmp/deals`, and then `tmp/deals`.
 
@@ -103,8 +103,9 @@ How the rivals choose ("best" is by their own forecast of the market and their o
 their lead and of later mornings, which are both only tested):
 - A rival chooses their best order, or else keeps their word and holds back the best number of
   baskets. One whom you pay to leave the landing that they named chooses their best order at another.
-- Unless she's paid to leave, Jaci lies only if she expects more for her own purse than from the
-  honest order that she'd otherwise choose. Another honest order may have paid her more than the lie.
+- Unless she's paid to leave, Jaci lies only if she expects more for her own purse than from every
+  order that keeps her word: over R$25 more, or anything more on the morning after you broke yours.
+  That she ever does lie is only tested.
 
 Deals (when a rival offers, and which fees they take, are only tested):
 - Deals neither make nor lose money. The taker gets just the fee that the payer loses, once, whether

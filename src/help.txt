@@ -22,8 +22,8 @@ they'll supply. Anyone may lie. The rivals then commit, and you choose for real.
   they believe you. But once they've named a landing they usually stay, even at
   a loss.
 - Breaking your word halves their trust. Holding baskets back doesn't break it.
-- Dona Zefa has never told a lie. Tião lies often. Jaci lies when it pays well,
-  and more readily if you broke your word the morning before.
+- Dona Zefa has never told a lie. Tião lies often. Jaci lies only when it pays,
+  and for a smaller gain if you broke your word the morning before.
 - In a deal, one picker pays another to deliver nothing to the landing that the
   payer announced. A taker who has yet to speak must announce another landing.
   A rival may offer you R$30, or you can offer zefa, tiao or jaci R$1 to R$200,

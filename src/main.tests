@@ -286,6 +286,10 @@ test "the rules say that you can pay an earlier speaker, but can't buy Dona Zefa
   expect rules_say("Dona Zefa turns down any fee that would have her break her word.")
 }
 
+test "the rules say that Jaci needs a gain to lie, and not that a gain is enough" {
+  expect rules_say("Jaci lies only when it pays,")
+}
+
 test "the rules show each command, in a form that the game accepts" {
   command = each("3 belem deal", "4 b pay jaci 30", "look")
   expect help_text.contains("\n  {command}  ")

@@ -127,6 +127,13 @@ pub fn Outlook.best_hold(self, climbs: Climbs, landing: Landing) -> Order {
   @best_of(List.filled_by(@means.baskets(climbs) + 1, hold => Order { climbs, landing, hold }))
 }
 
+// An order that sells nothing is worth the same, whichever landing it names.
+pub proof fn staying_home_is_alike(outlook: Outlook, order: Order, landing: Landing) {
+  require outlook.means.allows(order), outlook.means.split(order).load.size() == 0
+
+  claim outlook.value(order) == outlook.value(Order { ..order, landing })
+}
+
 // The best order that goes to this landing.
 pub fn Outlook.best_at(self, landing: Landing) -> Order {
   claim @means.allows(result) and result.landing == landing

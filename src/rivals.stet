@@ -2,7 +2,7 @@
 // nothing else.
 import ./board { Board, Seat }
 import ./market { Landing }
-import ./outlook { Outlook }
+import ./outlook { Outlook, staying_home_is_alike }
 import ./picker { Means, Order }
 import ./reputation { Percent, Word }
 
@@ -125,18 +125,6 @@ pub fn Rival.commit(self, board: Board, secrets: Secrets, barred: Landing? = non
     result == @free_choice(board, secrets)
   }
 
-  // Unless she's paid to leave, Jaci lies only if she expects more for her purse than from every
-  // order that keeps her word: over R$25 more, or anything more after you broke yours.
-  claim if self is :jaci and not @has_named(board, barred) and board.word(:jaci) is some(said) {
-    own = board.outlook(secrets.means, board.forecast(:jaci))
-    margin = if board.reputation(:you).broke_last_word { 0 } else { 25 }
-    said.is_kept(result, secrets.means.split(result)) or every honest: Order {
-      if secrets.means.allows(honest) and said.is_kept(honest, secrets.means.split(honest)) {
-        own.value(result) > own.value(honest) + margin
-      }
-    }
-  }
-
   // Paid or not, Dona Zefa climbs what she said, and sells nowhere else.
   claim if self is :zefa {
     board.word(:zefa) is some(word) and word.is_kept(result, secrets.means.split(result))
@@ -176,6 +164,18 @@ fn Rival.free_choice(self, board: Board, secrets: Secrets) -> Order {
     result == kept or own.value(result) > own.value(kept)
   }
 
+  // She lies only if she expects more for her purse than from every order that keeps her word: over
+  // R$25 more, or anything more after you broke yours.
+  claim if self is :jaci and board.word(:jaci) is some(said) {
+    own = board.outlook(secrets.means, board.forecast(:jaci))
+    margin = if board.reputation(:you).broke_last_word { 0 } else { 25 }
+    said.is_kept(result, secrets.means.split(result)) or every honest: Order {
+      if secrets.means.allows(honest) and said.is_kept(honest, secrets.means.split(honest)) {
+        own.value(result) > own.value(honest) + margin
+      }
+    }
+  }
+
   outlook = @outlook(board, secrets)
   best = outlook.best_reply()
   if @is_bluffing(board, secrets) { return best }
@@ -183,9 +183,22 @@ fn Rival.free_choice(self, board: Board, secrets: Secrets) -> Order {
   word = board.word(@seat) else panic("a rival speaks before committing")
   faithful = outlook.best_hold(word.climbs, word.landing)
 
-  // A lie has to pay the liar. What it would cost the others is no reason to tell one.
+  // A lie has to pay the liar more than any honest order. What it would cost the others is no
+  // reason to tell one. An order that climbs as promised and sells nothing is no lie.
   own = Outlook { ..outlook, aim: :purse }
-  gain = own.value(best) - own.value(faithful)
+  is_lie = not word.is_kept(best, secrets.means.split(best))
+  to_beat = if is_lie { own.best_hold(word.climbs, word.landing) } else { faithful }
+  prove every honest: Order {
+    if is_lie
+        and secrets.means.allows(honest)
+        and word.is_kept(honest, secrets.means.split(honest)) {
+      own.value(honest) <= own.value(to_beat)
+    }
+  } by {
+    if honest.landing != word.landing { staying_home_is_alike(own, honest, word.landing) }
+  }
+
+  gain = own.value(best) - own.value(to_beat)
   if @would_break_word(board, gain) { best } else { faithful }
 }
 

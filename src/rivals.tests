@@ -103,6 +103,21 @@ test "Jaci doesn't break her word just to cut your price" {
   expect Rival.jaci.commit(board, sober) == Order { climbs: 3, landing: :combu }
 }
 
+test "Jaci may sell nothing, if that keeps her word and is as good for her lead as selling" {
+  var board = Board {
+    today: Day { weather: :fair, openings: [87, 94, 90] },
+    tomorrow: Day { weather: :rain, openings: [68, 132, 84] },
+    mornings_after: 9,
+    reputations: [Reputation { trust: 100 }; 4],
+    words: [to(:acara, 5), to(:belem, 6), to(:combu, 4), to(:belem, 1)],
+  }
+
+  expect Rival.jaci.commit(board, one_palm).hold == 1
+  board.reputations[Int(Seat.you)].broke_last_word = true
+  order = Rival.jaci.commit(board, one_palm)
+  expect order.climbs == 1 and order.hold == 2
+}
+
 test "your threat moves no rival who doesn't believe you" {
   rival = each(Rival.all)
   var board = board_with(rival, none, to(:belem, 6))

@@ -63,7 +63,7 @@ pub fn check_deals() -> u8 {
   chancer = measure_dealing(:chancer).wins_of(:you)
   cheat = measure_dealing(:cheat).wins_of(:you)
   report([
-    ("the listener wins 169", listener == 169),
+    ("the listener wins 170", listener == 170),
     ("the taker gets from 600 to 2,000 offers", 600 <= taken.deals <= 2000),
     ("the taker wins more than the listener", taker > listener),
     ("the chancer wins more than the taker, and at most 260", taker < chancer <= 260),
