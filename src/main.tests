@@ -739,3 +739,23 @@ test "a gain alone doesn't make Jaci lie, if keeping her word is best for her le
       == "3 Acará 3 Acará kept"
   })
 }
+
+test "a name and a fee can be typed as the game prints them" with scenarios {
+  (offer, answer) = each(
+    ("Dona Zefa 30", "Dona Zefa turns down your R$30."),
+    ("dona zefa r$30", "Dona Zefa turns down your R$30."),
+    ("jaci R$15", "Jaci takes your R$15."),
+  )
+
+  with_game(() => {
+    expect is_only_reply(crowded_season("4 b pay {offer}\n"), answer)
+  })
+}
+
+test "a bad name or fee is still refused in that form" with scenarios {
+  offer = each("jaci R$201", "jaci R$", "Dona Zefa", "dona jaci 30")
+  with_game(() => {
+    output = crowded_season("4 b pay {offer}\n")
+    expect output.contains("{first_question}{Mistake.bad_fee.message}\n{first_question}")
+  })
+}
