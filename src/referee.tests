@@ -167,7 +167,7 @@ pub fn Referee.announce(edit self, word: Trip, would_take: Bool, seat: Int, fee:
 
   if fee is some(amount) {
     @bid = Terms { payer: 0, taker: seat, landing: word.landing, fee: amount }
-    return "{word.text()} pay {names[seat].trim_prefix("Dona ")} {amount}"
+    return "{word.text()} pay {names[seat]} {money(amount)}"
   }
 
   word.text()

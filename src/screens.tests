@@ -1,4 +1,5 @@
 import random
+import ./commands
 import ./referee { Trip }
 import ./report { Move }
 import ./reputation { Reputation }
@@ -147,4 +148,15 @@ test "a deal's line says who paid whom, and whether it was kept" {
     == "Jaci paid you R$30 to stay away from Acará: kept."
   expect deal_line(Outcome { deal: yours, is_betrayed: true })
     == "You paid Tião R$45 to stay away from Belém: BETRAYED."
+}
+
+test "every name, fee and landing can be typed back as it's printed, in any case" (
+  word: Word,
+  fee: Fee,
+) {
+  rival = each(Rival.all)
+  (name, price) = (each(rival.seat.title, rival.name), each(reais(fee), "{fee}"))
+  line = "{word.climbs} {word.landing.title} pay {name} {price}"
+  expect commands.parse(each(line, unicode.lower(line), unicode.upper(line)))
+    == :plan(:bargain(word, :pay(rival, fee)))
 }
