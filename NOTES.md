@@ -78,7 +78,8 @@ src/help.txt has the rules that the game prints. These are the rest.
   their best at another landing, from the words so far, including yours. Lost trust isn't counted.
   If they accept, they commit to their best order at another landing once everyone has spoken.
 - Your announcement stands whatever the answer, and you can offer more than your purse holds.
-- A rival's name can be shortened like a landing's, and `dona` will do for `zefa`.
+- A rival's name can be typed as it's printed, or shortened like a landing's, and `dona` will do for
+  `zefa`. A fee can be typed with or without its `R$`.
 - Tião and Jaci betray a deal only as they'd break any word, and Dona Zefa never does. Forecasts go
   by words and trust alone, even after a rival is paid to leave the landing that they named.
 - The table of what you'd earn counts such a rival's announced load, with their store, at the other

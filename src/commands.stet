@@ -38,12 +38,17 @@ fn parse_word(digits: Str, place: Str) -> Word {
   Word { climbs, landing: parse_landing(place) }
 }
 
-// Reads the words that follow "pay".
+// Reads the words that follow "pay", which are in lower case, as in "z 30" or "dona zefa r$30".
 fn parse_pay(words: [Str]) -> Bargain {
-  [name, digits] = words else fail Mistake.bad_fee
+  (name, price) = match words {
+    [first, last] => (first, last)
+    ["dona", second, last] if Rival.zefa.name.starts_with(second) => (second, last)
+    else => fail Mistake.bad_fee
+  }
+
   rival = Rival.all.first_where(rival => is_short_for(name, rival.name, rival.seat.title))
     else fail Mistake.bad_rival
-  amount = digits.to_int() else fail Mistake.bad_fee
+  amount = price.trim_prefix("r$").to_int() else fail Mistake.bad_fee
   :pay(rival, Fee.of(amount) else fail Mistake.bad_fee)
 }
 

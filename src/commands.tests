@@ -41,12 +41,14 @@ test "every offer can be typed" (word: Word, rival: Rival, fee: Fee) {
 test "a rival's name is typed as freely as a landing's" {
   expect parse("4 B PAY {each("T", "ti", "Tião", "TIÃO", "tia\u{303}o")} 1")
     == parse("4 b pay tiao 1")
-  expect parse("4 b pay {each("z", "ZEFA", "dona")} 200") == parse("4 b pay zefa 200")
+  expect parse("4 b pay {each("z", "ZEFA", "dona", "Dona  Zefa", "dona z")} 200")
+    == parse("4 b pay zefa 200")
 }
 
 test "each mistake in an offer is named" {
   expect parse("4 a pay {each("nobody", "you", "jacir", "5")} 5") fails :bad_rival
   expect parse("4 a pay zefa {each("0", "201", "-5", "1.5", "", "5 5", "5 hold 1")}") fails :bad_fee
+  expect parse("4 a pay zefa {each("R$0", "-R$5", "R$R$5", "R$ 5", "$5", "5R$")}") fails :bad_fee
   expect parse(each("4 a pay", "4 a pay zefa 99999999999999999999")) fails :bad_fee
   expect parse(
     each("pay z 5", "4 pay z 5", "same pay z 5", "4 a hold 1 pay z 5")
