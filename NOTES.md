@@ -1,10 +1,7 @@
 # Notes
 
 ## Open questions
-- Should a fee be able to buy Dona Zefa's word? The ticket on paying a rival who has spoken has any
-  rival leave the landing that they named for enough money, but it doesn't lift rule 11. So for now,
-  if she has named my landing, and her best order at another would break her word, she turns down
-  every fee. In all other cases she answers as the others do.
+None.
 
 ## Rules that must always hold
 1. Every basket that I pick is sold, stored or spoiled. None vanishes, and none is sold twice.
@@ -77,6 +74,8 @@ src/help.txt has the rules that the game prints. These are the rest.
   makes no second speech. Staying away costs the worth of their best order anywhere, less that of
   their best at another landing, from the words so far, including yours. Lost trust isn't counted.
   If they accept, they commit to their best order at another landing once everyone has spoken.
+- No fee buys Dona Zefa's word. If she has named your landing, and her best order at another would
+  break her word, she turns down every fee.
 - Your announcement stands whatever the answer, and you can offer more than your purse holds.
 - A rival's name can be typed as it's printed, or shortened like a landing's, and `dona` will do for
   `zefa`. A fee can be typed with or without its `R$`.
