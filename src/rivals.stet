@@ -188,6 +188,8 @@ fn Rival.free_choice(self, board: Board, secrets: Secrets) -> Order {
   own = Outlook { ..outlook, aim: :purse }
   is_lie = not word.is_kept(best, secrets.means.split(best))
   to_beat = if is_lie { own.best_hold(word.climbs, word.landing) } else { faithful }
+
+  // An honest order that names another landing sells nothing, so `best_hold` has weighed its like.
   prove every honest: Order {
     if is_lie
         and secrets.means.allows(honest)
