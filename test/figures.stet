@@ -1,5 +1,5 @@
-// Holds the simple players' wins against the figures in NOTES.md, for the scripts that measure
-// them.
+// Holds the simple players' wins against the figures in NOTES.md, and the listener's count in
+// README.md, for the scripts that measure them.
 import /src/balance { Dealing, Player, Tally }
 import /src/board { Seat }
 import /src/rivals { Rival }
