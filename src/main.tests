@@ -4,6 +4,11 @@ import ./board { Seat }
 import ./deals { Fee }
 import ./grove
 import ./market { Landing, Weather }
+import ./play/screen {
+  after, conduct, earned, ends_report, final_purse_and_fees, final_table, first_question,
+  is_only_reply, morning, openings, prices, prospects, prospects_for, purse_on, sales, standings,
+  unwrapped,
+}
 import ./referee { Referee, Trip }
 
 fn with_game(scene: fn()) { scenarios.run(main, autostart: false, scene) }
@@ -46,8 +51,7 @@ test "a mistake is explained, and doesn't change the morning" with scenarios {
     expect clumsy.contains("You would have 4 baskets to hold.")
     expect clumsy.count("Earn more than three rival") == 2
 
-    (_, report) = transcript("2 b\n2 b hold 1\n").cut_text("The morning boat comes in.")
-    expect clumsy.ends_with(report else panic("there is a report"))
+    expect clumsy.ends_with(after(transcript("2 b\n2 b hold 1\n"), "The morning boat comes in."))
   })
 }
 
@@ -88,8 +92,6 @@ test "\"same\" keeps your word at every landing" with scenarios {
     expect output.contains("You        2 {landing}  2 {landing}  kept")
   })
 }
-
-const first_question = "What do you announce? (palms and landing, as in \"3 belem\")\n"
 
 // Types a line, and returns what the game prints in reply, up to `ending`.
 fn reply(game: HostProcess, line: Str, ending: Str) -> Text {
@@ -203,7 +205,9 @@ test "Dona Zefa doesn't promise to deliver baskets that she then lets spoil" wit
   with_game(() => {
     // On the second morning she has six baskets in store, and sells only five.
     output = transcript("6 c\nsame\n6 b\nsame\n", "--seed 26645 --mornings 2")
-    expect output.words().list().join(" ").contains("Dona Zefa 0 Combu 0 Combu kept 0 5 0 1 ")
+    expect conduct(morning(output, 2), "Dona Zefa") == "0 Combu 0 Combu kept"
+    expect sales(morning(output, 2)).cells("Dona Zefa", ["Fresh", "Day-old", "Stored", "Spoiled"])
+      == ["0", "5", "0", "1"]
     expect not output.contains("Whatever I have goes to Combu")
   })
 }
@@ -216,7 +220,7 @@ test "the rules don't promise that Jaci will repay your honesty" with scenarios 
   })
 }
 
-fn rules_say(phrase: Str) -> Bool { help_text.words().list().join(" ").contains(phrase) }
+fn rules_say(phrase: Str) -> Bool { unwrapped(help_text).contains(phrase) }
 
 test "the rules warn of just those rivals who lie to an honest player" with scenarios {
   with_game(() => {
@@ -296,23 +300,14 @@ test "the rules show each command, in a form that the game accepts" {
   _ = commands.parse(command)
 }
 
-// The words and numbers of the first line that starts with `label` and comes after `heading`.
-fn row_after(output: Str, heading: Str, label: Str) -> List<Text> {
-  (_, some(rest)) = output.cut_text(heading) else panic("no heading: {heading}")
-  line = rest.lines().first_where(line => line.starts_with("  {label}  ")) else panic("no {label}")
-  line.trim_prefix("  {label}").words().map(word => Text(word))
-}
-
 test "a seed keeps its weather and its prices, whatever the rivals make of them" with scenarios {
   with_game(() => {
     output = transcript("3 b\nsame hold 2\n", "--seed 11 --mornings 1")
-    expect row_after(output, "Morning 1", "Today").join(" ")
+    expect openings(output).row("Today").join(" ")
       == "R$131 R$73 R$80 hot: held fruit may spoil; feast at Acará!"
 
-    at_belem = row_after(output, "boat comes in", "Fresh price")[1]
-    price = at_belem.trim_prefix("R$").to_int() else panic("not a price: {at_belem}")
-    expect row_after(output, "boat comes in", "You").join(" ")
-      == "3 Belém 3 Belém kept 4 0 1 1 R${4 * price - 45}"
+    price = prices(output).number("Fresh price", "Belém")
+    expect sales(output).row("You").join(" ") == "3 Belém 3 Belém kept 4 0 1 1 R${4 * price - 45}"
   })
 }
 
@@ -320,12 +315,11 @@ test "each rival says and does the same, whether or not you keep your word" with
   with_game(() => {
     honest = transcript("3 b\nsame\n", "--seed 27 --mornings 1")
     lying = transcript("3 b\n6 c\n", "--seed 27 --mornings 1")
+    all_but_earned = ["Said", "Did", "Word", "Fresh", "Day-old", "Stored", "Spoiled"]
     for rival in Rival.all {
-      one = row_after(honest, "boat comes in", rival.seat.title)
-      other = row_after(lying, "boat comes in", rival.seat.title)
-
-      // Only the earnings, which come last, may differ.
-      expect one.size == 10 and one[..9] == other[..9]
+      name = rival.seat.title
+      expect sales(honest).row(name).size == all_but_earned.size + 1
+      expect sales(honest).cells(name, all_but_earned) == sales(lying).cells(name, all_but_earned)
     }
   })
 }
@@ -336,7 +330,7 @@ test "\"look\" prints the prospects at either question, and asks again" with sce
     expect output.count("  Belém          R$0  R$59   R$94  R$105   R$92   R$55   -R$6\n") == 3
     expect output.count("What do you announce?") == 2
     expect output.count("What do you really do?") == 2
-    expect row_after(output, "season is over", "You")[0] == "R$117"
+    expect final_table(output).cell("You", "Purse") == "R$117"
   })
 }
 
@@ -344,32 +338,24 @@ test "\"look\" counts just the words that have been heard so far" with scenarios
   with_game(() => {
     // You speak first on the fourth morning.
     output = transcript("0 b\nsame\n".repeat(3) + "look\n1 b\nlook\n", "--seed 5 --mornings 4")
-    (_, some(morning)) = output.cut_text("Morning 4") else panic("there's a fourth morning")
-    opening = row_after(morning, "Opening", "Today")[1].trim_prefix("R$").to_int()
-    price = (opening else panic("not a price")) - 2 * 3
-    expect row_after(morning, "What do you announce?", "Belém")[1] == "R${2 * price - 15}"
+    fourth = morning(output, 4)
+    first_look = prospects(after(fourth, "What do you announce?"))
+    price = openings(fourth).number("Today", "Belém") - 2 * 3
+    expect first_look.cell("Belém", "1") == "R${2 * price - 15}"
 
-    unasked = row_after(morning, "in secret", "Belém")
-    expect row_after(morning, "What do you really do?", "Belém") == unasked
-    expect row_after(morning, "What do you announce?", "Belém") != unasked
+    unasked = prospects(after(fourth, "in secret")).row("Belém")
+    expect prospects(after(fourth, "What do you really do?")).row("Belém") == unasked
+    expect first_look.row("Belém") != unasked
   })
 }
 
 // Plays these lines from the second morning of seed 5, when only Dona Zefa speaks after you.
 fn second_morning(input: Str) -> Text {
   output = transcript("4 b\nsame\n{input}", "--seed 5 --mornings 4")
-  (_, some(rest)) = output.cut_text("=== Morning 2") else panic("there's a second morning")
-  expect row_after(rest, "Picker", "You")[0] == "-R$4"
-  expect row_after(rest, "Picker", "Dona Zefa")[0] == "-R$5"
+  rest = morning(output, 2)
+  expect standings(rest).cell("You", "Purse") == "-R$4"
+  expect standings(rest).cell("Dona Zefa", "Purse") == "-R$5"
   rest
-}
-
-fn earned(output: Str, name: Str) -> Int {
-  referee.number(row_after(output, "boat comes in", name).last() else panic("the row is empty"))
-}
-
-fn third_purse(output: Str, name: Str) -> Int {
-  referee.number(row_after(output, "Morning 3", name)[0])
 }
 
 test "an offer that can't be made gets a reason, and the question again" with scenarios {
@@ -393,7 +379,7 @@ test "a rival who meant to go elsewhere takes any fee" with scenarios {
     expect output.count("You can only deal as you announce") == 3
     expect ends_report(output, "You paid Dona Zefa R$1 to stay away from Acará: kept.")
     expect (earned(output, "You"), earned(output, "Dona Zefa")) == (60, 231)
-    expect (third_purse(output, "You"), third_purse(output, "Dona Zefa")) == (55, 227)
+    expect (purse_on(output, 3, "You"), purse_on(output, 3, "Dona Zefa")) == (55, 227)
   })
 }
 
@@ -410,35 +396,28 @@ test "a large fee sends a rival elsewhere, and can take your purse below zero" w
   with_game(() => {
     output = second_morning("1 a pay zefa 200\nsame\n")
     expect output.contains("Dona Zefa takes your R$200.")
-    hers = row_after(output, "boat comes in", "Dona Zefa")
-    expect hers[1] != "Acará" and hers[4] == "kept"
-    expect third_purse(output, "You") == -4 + earned(output, "You") - 200 < 0
-    expect third_purse(output, "Dona Zefa") == -5 + earned(output, "Dona Zefa") + 200
+    expect not sales(output).cell("Dona Zefa", "Said").ends_with("Acará")
+    expect sales(output).cell("Dona Zefa", "Word") == "kept"
+    expect purse_on(output, 3, "You") == -4 + earned(output, "You") - 200 < 0
+    expect purse_on(output, 3, "Dona Zefa") == -5 + earned(output, "Dona Zefa") + 200
   })
 }
 
 // On this morning all three rivals announce Acará, as on seed 11's, and Dona Zefa makes an offer.
 fn offered_morning(input: Str) -> Text { transcript(input, "--seed 94 --mornings 1") }
 
-// A picker's final purse and fees.
-fn final_money(output: Str, name: Str) -> Text {
-  row_after(output, "season is over", name)[..2].join(" ")
-}
-
-fn ends_report(output: Str, line: Str) -> Bool { output.contains("\n\n{line}\n\n=== ") }
-
 test "you take a rival's offer by naming another landing, with \"deal\"" with scenarios {
   with_game(() => {
     output = offered_morning("look\n3 a deal\n3 b deal\nsame\n")
     expect output.contains("witness.\"\nDona Zefa offers you R$30 to stay away from Acará.\nTião: ")
     expect output.count(" offers you ") == 1
-    expect row_after(output, "What do you announce?", "Belém")[3] == "R$117"
+    expect prospects(after(output, "What do you announce?")).cell("Belém", "3") == "R$117"
     expect output.contains("To take the deal, announce a landing other than Acará.")
     expect output.count("What do you announce?") == 3
 
     expect (earned(output, "You"), earned(output, "Dona Zefa")) == (117, 75)
     expect ends_report(output, "Dona Zefa paid you R$30 to stay away from Acará: kept.")
-    expect Seat.all.map(seat => final_money(output, seat.title))
+    expect Seat.all.map(seat => final_purse_and_fees(output, seat.title))
       == ["R$147 R$30", "R$45 -R$30", "R$90 R$0", "R$75 R$0"]
   })
 }
@@ -447,8 +426,8 @@ test "any other announcement declines the offer" with scenarios {
   with_game(() => {
     output = offered_morning("3 b\nsame\n")
     expect not output.contains(" paid you ")
-    expect final_money(output, "You") == "R$117 R$0"
-      and final_money(output, "Dona Zefa") == "R$75 R$0"
+    expect final_purse_and_fees(output, "You") == "R$117 R$0"
+      and final_purse_and_fees(output, "Dona Zefa") == "R$75 R$0"
   })
 }
 
@@ -456,8 +435,8 @@ test "there's no deal to take unless one was offered" with scenarios {
   with_game(() => {
     output = transcript("3 b deal\n3 b\nsame\n", "--seed 11 --mornings 1")
     expect output.contains("Nobody has offered you a deal this morning.")
-    expect final_money(output, "You") == "R$117 R$0"
-      and final_money(output, "Dona Zefa") == "R$55 R$0"
+    expect final_purse_and_fees(output, "You") == "R$117 R$0"
+      and final_purse_and_fees(output, "Dona Zefa") == "R$55 R$0"
   })
 }
 
@@ -470,10 +449,10 @@ test "the report judges your word and the deal apart" with scenarios {
 
   with_game(() => {
     output = offered_morning("3 b deal\n{order}\n")
-    expect row_after(output, "boat comes in", "You")[4] == word
+    expect sales(output).cell("You", "Word") == word
     expect ends_report(output, "Dona Zefa paid you R$30 to stay away from Acará: {deal}.")
-    expect final_money(output, "You") == "{yours} R$30"
-    expect final_money(output, "Dona Zefa") == "{hers} -R$30"
+    expect final_purse_and_fees(output, "You") == "{yours} R$30"
+    expect final_purse_and_fees(output, "Dona Zefa") == "{hers} -R$30"
   })
 }
 
@@ -489,12 +468,12 @@ test "a rival whom you betray never deals again, but the other two do" with scen
   with_game(() => {
     output = after_jacis_fee("acara")
     expect ends_report(output, "Jaci paid you R$30 to stay away from Acará: BETRAYED.")
-    expect row_after(output, "Morning 2", "You")[1] == "35%"
+    expect standings(morning(output, 2)).cell("You", "Trust") == "35%"
     mornings = output.split_text("=== Morning ").list()
     expect mornings.size == 13 and not mornings[1].contains("won't deal")
-    for morning in mornings[2..] {
-      expect morning.contains("\nJaci won't deal with you again.\n") and morning.count("won't") == 1
-      expect not morning.contains("Jaci offers")
+    for later in mornings[2..] {
+      expect later.contains("\nJaci won't deal with you again.\n") and later.count("won't") == 1
+      expect not later.contains("Jaci offers")
     }
 
     expect output.contains("Jaci turns down your R$200.")
@@ -507,7 +486,7 @@ test "a rival whom you betray never deals again, but the other two do" with scen
 test "a rival whose deal you keep goes on dealing, though you broke your word" with scenarios {
   with_game(() => {
     output = after_jacis_fee("combu")
-    expect row_after(output, "Morning 2", "You")[1] == "35%"
+    expect standings(morning(output, 2)).cell("You", "Trust") == "35%"
     expect not output.contains("won't deal with you again.\n")
     expect output.count("Jaci offers you") > 1 and output.contains("Jaci takes your R$200.")
   })
@@ -519,23 +498,13 @@ test "Tião can take your fee, betray you and keep the money" with scenarios {
       transcript("2 b\nsame\n".repeat(2) + "2 b pay tiao 45\nsame\n", "--seed 22 --mornings 3")
     expect output.contains("witness.\"\nTião takes your R$45.\nTião: \"2 palms for Acará!")
     expect ends_report(output, "You paid Tião R$45 to stay away from Belém: BETRAYED.")
-    expect final_money(output, "Tião") == "R${226 + 174 + 45} R$45"
-    expect final_money(output, "You") == "R${248 + 142 - 45} -R$45"
+    expect final_purse_and_fees(output, "Tião") == "R${226 + 174 + 45} R$45"
+    expect final_purse_and_fees(output, "You") == "R${248 + 142 - 45} -R$45"
   })
 }
 
 // All three rivals begin this season by announcing Belém.
 fn crowded_season(input: Str) -> Text { transcript(input, "--seed 5 --mornings 4") }
-
-// What the first report has under Said, Did and Word.
-fn conduct(output: Str, name: Str) -> Text {
-  row_after(output, "boat comes in", name)[..5].join(" ")
-}
-
-// Whether this is all that's said between your announcement and the rivals' real choices.
-fn is_only_reply(output: Str, line: Str) -> Bool {
-  output.contains("\"3 belem\")\n{line}\n\nThe rivals have made")
-}
 
 test "a rival who named your landing takes your fee, breaks their word and keeps the deal"
     with scenarios {
@@ -544,12 +513,12 @@ test "a rival who named your landing takes your fee, breaks their word and keeps
     expect is_only_reply(output, "Jaci takes your R$15.")
 
     // The table has 30 baskets at Belém, and Jaci's 8 elsewhere.
-    expect referee.number(prospects_for(output, 4)[1]) == 8 * (103 - 3 * 30 - 8) - 4 * 15
+    expect prospects(output).number("Belém", "4") == 8 * (103 - 3 * 30 - 8) - 4 * 15
     expect conduct(output, "Jaci") == "4 Belém 3 Acará BROKEN"
     expect Seat.all.map(seat => earned(output, seat.title)) == [92, 115, 92, 219]
     expect ends_report(output, "You paid Jaci R$15 to stay away from Belém: kept.")
-    expect row_after(output, "Morning 2", "You")[0] == "R$77"
-    expect row_after(output, "Morning 2", "Jaci")[..2].join(" ") == "R$234 35%"
+    expect standings(morning(output, 2)).cell("You", "Purse") == "R$77"
+    expect standings(morning(output, 2)).cells("Jaci", ["Purse", "Trust"]) == ["R$234", "35%"]
   })
 }
 
@@ -572,7 +541,7 @@ test "an earlier speaker answers before any later speech" with scenarios {
     expect output.contains(")\nTião takes your R$26.\nDona Zefa: \"3 palms for Belém,")
     expect conduct(output, "Tião") == "3 Acará 2 Combu BROKEN"
     expect (earned(output, "You"), earned(output, "Tião")) == (220, 142)
-    expect (third_purse(output, "You"), third_purse(output, "Tião")) == (190, 164)
+    expect (purse_on(output, 3, "You"), purse_on(output, 3, "Tião")) == (190, 164)
   })
 }
 
@@ -583,7 +552,7 @@ test "paying an earlier speaker declines another rival's offer" with scenarios {
     expect is_only_reply(output, "Tião takes your R$200.") and not output.contains(" paid you ")
     expect conduct(output, "Tião") == "5 Belém 3 Acará BROKEN"
     expect ends_report(output, "You paid Tião R$200 to stay away from Belém: kept.")
-    expect Seat.all.map(seat => final_money(output, seat.title))
+    expect Seat.all.map(seat => final_purse_and_fees(output, seat.title))
       == ["-R$54 -R$200", "R$365 R$0", "R$365 R$200", "R$165 R$0"]
   })
 }
@@ -594,8 +563,8 @@ test "you can pay the very rival whose offer you decline" with scenarios {
     expect output.contains("Jaci offers you R$30 to stay away from Acará.")
     expect is_only_reply(output, "Jaci takes your R$200.")
     expect conduct(output, "Jaci") == "3 Acará 4 Belém BROKEN"
-    expect final_money(output, "You") == "-R$18 -R$200"
-    expect final_money(output, "Jaci") == "R$220 R$200"
+    expect final_purse_and_fees(output, "You") == "-R$18 -R$200"
+    expect final_purse_and_fees(output, "Jaci") == "R$220 R$200"
   })
 }
 
@@ -605,16 +574,16 @@ test "a large fee to an earlier speaker shows in the final table" with scenarios
     expect is_only_reply(output, "Tião takes your R$200.")
     expect conduct(output, "Tião").ends_with("Acará 3 Belém BROKEN")
     expect (earned(output, "You"), earned(output, "Tião")) == (153, 147)
-    expect final_money(output, "You") == "-R$47 -R$200"
-    expect final_money(output, "Tião") == "R$347 R$200"
+    expect final_purse_and_fees(output, "You") == "-R$47 -R$200"
+    expect final_purse_and_fees(output, "Tião") == "R$347 R$200"
   })
 }
 
 test "a betrayed rival who has spoken turns down any fee, unless it's refused first"
     with scenarios {
-  (landing, morning) = (each(Landing.all), each(2, 3, 5))
+  (landing, number) = (each(Landing.all), each(2, 3, 5))
   with_game(() => {
-    wait = "2 b\nsame\n".repeat(morning - 2)
+    wait = "2 b\nsame\n".repeat(number - 2)
     output = transcript("2 b deal\n2 a\n{wait}2 {landing.name} pay jaci 200\n", "--seed 241")
     expect ends_report(output, "Jaci paid you R$30 to stay away from Acará: BETRAYED.")
     speech = output.lines().last_where(line => line.starts_with("Jaci: ")) else panic("she spoke")
@@ -627,11 +596,6 @@ test "a betrayed rival who has spoken turns down any fee, unless it's refused fi
 
     expect output.contains("{first_question}{answer}\n")
   })
-}
-
-// What the table at the second question shows at each landing for this many palms.
-fn prospects_for(output: Str, palms: Int) -> List<Text> {
-  Landing.all.map(landing => row_after(output, "in secret", landing.title)[palms])
 }
 
 test "the table and \"look\" split the load of a rival who is paid to leave" with scenarios {
@@ -657,10 +621,10 @@ test "the table and \"look\" split the load of a rival who is paid to leave" wit
 test "a leaver's store is split too, and the odd basket goes to the first landing" with scenarios {
   with_game(() => {
     output = transcript("2 a\nsame\n4 a pay jaci 60\n", "--seed 60 --mornings 4")
-    (_, some(morning)) = output.cut_text("=== Morning 2") else panic("there's a second morning")
-    expect row_after(morning, "Picker", "Jaci")[2] == "1"
-    expect morning.contains("I'm thinking 3 palms for Acará.")
-    expect prospects_for(morning, 4) == ["R$300", "R$44", "R$84"]
+    second = morning(output, 2)
+    expect standings(second).cell("Jaci", "Stored") == "1"
+    expect second.contains("I'm thinking 3 palms for Acará.")
+    expect prospects_for(second, 4) == ["R$300", "R$44", "R$84"]
   })
 }
 
@@ -692,7 +656,7 @@ test "a rival's offer still stands after your own is refused" with scenarios {
   with_game(() => {
     output = offered_morning("3 b pay jaci 10\n3 b deal\nsame\n")
     expect output.contains("Jaci has named Acará, so there's nothing to pay for.\n{first_question}")
-    expect Seat.all.map(seat => final_money(output, seat.title))
+    expect Seat.all.map(seat => final_purse_and_fees(output, seat.title))
       == ["R$147 R$30", "R$45 -R$30", "R$90 R$0", "R$75 R$0"]
   })
 }
@@ -713,12 +677,11 @@ test "a bad fee, two deals or the wrong question is refused before a needless fe
 test "\"help\" warns that rivals stay at a crowded landing, as all three do here" with scenarios {
   with_game(() => {
     output = crowded_season("4 b\nhelp\nsame\n")
-    expect row_after(output, "boat comes in", "Baskets landed")[0] == "0"
-    expect Seat.all.map(seat => row_after(output, "boat comes in", seat.title)[3])
-      == List.filled(4, Text("Belém"))
+    expect prices(output).cell("Baskets landed", "Acará") == "0"
+    expect Seat.all.all(seat => sales(output).cell(seat.title, "Did").ends_with(" Belém"))
     expect Seat.all.map(seat => earned(output, seat.title)) == [-4, -5, -4, -3]
 
-    said = output.words().list().join(" ")
+    said = unwrapped(output)
     expect not said.contains("steer clear")
     expect said.count("once they've named a landing they usually stay, even at a loss") == 2
   })
@@ -727,8 +690,7 @@ test "\"help\" warns that rivals stay at a crowded landing, as all three do here
 test "Jaci keeps her word when holding more would pay her better than the lie" with scenarios {
   with_game(() => {
     output = transcript("6 a\nsame\n", "--seed 614")
-    expect row_after(output, "boat comes in", "Jaci").join(" ")
-      == "5 Combu 5 Combu kept 7 0 3 0 R$177"
+    expect sales(output).row("Jaci").join(" ") == "5 Combu 5 Combu kept 7 0 3 0 R$177"
     expect Seat.all.map(seat => earned(output, seat.title)) == [258, 162, 177, 177]
   })
 }
