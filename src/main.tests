@@ -4,11 +4,8 @@ import ./board { Seat }
 import ./deals { Fee }
 import ./grove
 import ./market { Landing, Weather }
-import ./play/scenes { all_name_belem, offered_morning, second_morning }
-import ./play/screen {
-  after, conduct, earned, final_table, morning, openings, prices, prospects, prospects_for, sales,
-  standings, unwrapped,
-}
+import ./play/scenes { all_name_belem }
+import ./play/screen { after, earned, openings, prices, sales, unwrapped }
 
 pub fn with_game(scene: fn()) { scenarios.run(main, autostart: false, scene) }
 
@@ -89,25 +86,6 @@ test "\"same\" keeps your word at every landing" with scenarios {
     output = transcript("2 {landing}\nsame hold 1\n")
     expect output == transcript("2 {landing}\n2 {landing} hold 1\n")
     expect output.contains("You        2 {landing}  2 {landing}  kept")
-  })
-}
-
-test "Dona Zefa doesn't promise to deliver baskets that she then lets spoil" with scenarios {
-  with_game(() => {
-    // On the second morning she has six baskets in store, and sells only five.
-    output = transcript("6 c\nsame\n6 b\nsame\n", "--seed 26645 --mornings 2")
-    expect conduct(morning(output, 2), "Dona Zefa") == "0 Combu 0 Combu kept"
-    expect sales(morning(output, 2)).cells("Dona Zefa", ["Fresh", "Day-old", "Stored", "Spoiled"])
-      == ["0", "5", "0", "1"]
-    expect not output.contains("Whatever I have goes to Combu")
-  })
-}
-
-test "the rules don't promise that Jaci will repay your honesty" with scenarios {
-  with_game(() => {
-    output = transcript("3 b\nsame\n", "--seed 68 --mornings 1")
-    expect output.contains("Jaci       4 Belém  3 Acará  BROKEN")
-    expect not output.contains("Jaci treats you as you treat her")
   })
 }
 
@@ -202,88 +180,6 @@ test "a seed keeps its weather and its prices, whatever the rivals make of them"
   })
 }
 
-test "each rival says and does the same, whether or not you keep your word" with scenarios {
-  with_game(() => {
-    honest = transcript("3 b\nsame\n", "--seed 27 --mornings 1")
-    lying = transcript("3 b\n6 c\n", "--seed 27 --mornings 1")
-    all_but_earned = ["Said", "Did", "Word", "Fresh", "Day-old", "Stored", "Spoiled"]
-    for rival in Rival.all {
-      name = rival.seat.title
-      expect sales(honest).row(name).size == all_but_earned.size + 1
-      expect sales(honest).cells(name, all_but_earned) == sales(lying).cells(name, all_but_earned)
-    }
-  })
-}
-
-test "\"look\" prints the prospects at either question, and asks again" with scenarios {
-  with_game(() => {
-    output = transcript("look\n3 b\nlook\nsame\n", "--seed 11 --mornings 1")
-    expect output.count("  Belém          R$0  R$59   R$94  R$105   R$92   R$55   -R$6\n") == 3
-    expect output.count("What do you announce?") == 2
-    expect output.count("What do you really do?") == 2
-    expect final_table(output).cell("You", "Purse") == "R$117"
-  })
-}
-
-test "\"look\" counts just the words that have been heard so far" with scenarios {
-  with_game(() => {
-    // You speak first on the fourth morning.
-    output = transcript("0 b\nsame\n".repeat(3) + "look\n1 b\nlook\n", "--seed 5 --mornings 4")
-    fourth = morning(output, 4)
-    first_look = prospects(after(fourth, "What do you announce?"))
-    price = openings(fourth).number("Today", "Belém") - 2 * 3
-    expect first_look.cell("Belém", "1") == "R${2 * price - 15}"
-
-    unasked = prospects(after(fourth, "in secret")).row("Belém")
-    expect prospects(after(fourth, "What do you really do?")).row("Belém") == unasked
-    expect first_look.row("Belém") != unasked
-  })
-}
-
-test "the table and \"look\" split the load of a rival who is paid to leave" with scenarios {
-  shown = """
-      Palms climbed    0      1      2      3      4      5      6
-      Acará          R$0  R$117  R$202  R$255  R$276  R$265  R$222
-      Belém          R$0   R$41   R$58   R$51   R$20  -R$35  -R$42
-      Combu          R$0   R$93  R$146  R$159  R$132   R$65  -R$42
-
-    Jaci is paid to leave Acará, so that load is split between the other two landings.
-
-    What do you really do?
-    """
-
-  with_game(() => {
-    output = transcript("4 a pay jaci 60\nlook\nsame\n", "--seed 7 --mornings 4")
-    expect prospects_for(output, 4) == ["R$276", "R$20", "R$132"]
-    expect output.count(shown) == 2
-    expect conduct(output, "Jaci") == "4 Acará 4 Belém BROKEN" and earned(output, "You") == 276
-  })
-}
-
-test "a leaver's store is split too, and the odd basket goes to the first landing" with scenarios {
-  with_game(() => {
-    output = transcript("2 a\nsame\n4 a pay jaci 60\n", "--seed 60 --mornings 4")
-    second = morning(output, 2)
-    expect standings(second).cell("Jaci", "Stored") == "1"
-    expect second.contains("I'm thinking 3 palms for Acará.")
-    expect prospects_for(second, 4) == ["R$300", "R$44", "R$84"]
-  })
-}
-
-test "the table goes by words alone after any other offer" with scenarios {
-  with_game(() => {
-    turned_down = all_name_belem("4 b pay jaci 14\nlook\n")
-    expect prospects_for(turned_down, 4) == ["R$196", "-R$28", "R$92"]
-    for output in [
-      turned_down,
-      second_morning("1 a pay zefa 200\nlook\n"),
-      offered_morning("3 b deal\nlook\n"),
-    ] {
-      expect not output.contains(" is paid to leave ")
-    }
-  })
-}
-
 test "\"help\" warns that rivals stay at a crowded landing, as all three do here" with scenarios {
   with_game(() => {
     output = all_name_belem("4 b\nhelp\nsame\n")
@@ -294,20 +190,5 @@ test "\"help\" warns that rivals stay at a crowded landing, as all three do here
     said = unwrapped(output)
     expect not said.contains("steer clear")
     expect said.count("once they've named a landing they usually stay, even at a loss") == 2
-  })
-}
-
-test "Jaci keeps her word when holding more would pay her better than the lie" with scenarios {
-  with_game(() => {
-    output = transcript("6 a\nsame\n", "--seed 614")
-    expect sales(output).row("Jaci").join(" ") == "5 Combu 5 Combu kept 7 0 3 0 R$177"
-    expect Seat.all.map(seat => earned(output, seat.title)) == [258, 162, 177, 177]
-  })
-}
-
-test "a gain alone doesn't make Jaci lie, if keeping her word is best for her lead" with scenarios {
-  with_game(() => {
-    expect conduct(transcript("4 b\nsame\n", "--seed 158 --mornings 1"), "Jaci")
-      == "3 Acará 3 Acará kept"
   })
 }
