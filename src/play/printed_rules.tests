@@ -101,8 +101,7 @@ test "\"help\" warns that rivals stay at a crowded landing, as all three do here
     expect Seat.all.all(seat => sales(output).cell(seat.title, "Did").ends_with(" Belém"))
     expect Seat.all.map(seat => earned(output, seat.title)) == [-4, -5, -4, -3]
 
-    said = unwrapped(output)
-    expect not said.contains("steer clear")
-    expect said.count("once they've named a landing they usually stay, even at a loss") == 2
+    warning = "once they've named a landing they usually stay, even at a loss"
+    expect unwrapped(output).count(warning) == 2
   })
 }

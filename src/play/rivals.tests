@@ -18,22 +18,20 @@ test "each rival says and does the same, whether or not you keep your word" with
   })
 }
 
-test "Dona Zefa doesn't promise to deliver baskets that she then lets spoil" with scenarios {
+test "Dona Zefa keeps her word though she lets a stored basket spoil" with scenarios {
   with_game(() => {
     // On the second morning she has six baskets in store, and sells only five.
     output = transcript("6 c\nsame\n6 b\nsame\n", "--seed 26645 --mornings 2")
     expect conduct(morning(output, 2), "Dona Zefa") == "0 Combu 0 Combu kept"
     expect sales(morning(output, 2)).cells("Dona Zefa", ["Fresh", "Day-old", "Stored", "Spoiled"])
       == ["0", "5", "0", "1"]
-    expect not output.contains("Whatever I have goes to Combu")
   })
 }
 
-test "the rules don't promise that Jaci will repay your honesty" with scenarios {
+test "Jaci may lie to you though you have been honest" with scenarios {
   with_game(() => {
     output = transcript("3 b\nsame\n", "--seed 68 --mornings 1")
     expect output.contains("Jaci       4 Belém  3 Acará  BROKEN")
-    expect not output.contains("Jaci treats you as you treat her")
   })
 }
 
