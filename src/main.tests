@@ -1,7 +1,9 @@
-// These tests run the real main on a simulated machine, and cover its options, its seeds and its
-// questions. The game's other subjects each have a file in play/.
+// These tests run the real main on a simulated machine, and cover its options, its seeds, its
+// questions and its ending. The game's other subjects each have a file in play/.
 import server/scenarios { run_command }
-import ./play/screen { after, openings, prices, sales }
+import ./play/screen {
+  after, conduct, final_table, morning, openings, prices, prospects, prospects_for, sales,
+}
 
 pub const printed_rules = help_text
 
@@ -82,6 +84,34 @@ test "you can announce climbs that you can't make, but not make them" with scena
   })
 }
 
+// It rains on the first of these two mornings. You announce six palms, climb two and hold it all.
+fn after_holding_in_the_rain(input: Str) -> Text {
+  transcript("6 b\nsame\n2 b hold 5\n2 b hold 4\n{input}", "--seed 2 --mornings 2")
+}
+
+test "the rain limits what you do and what the table shows, but not what you say" with scenarios {
+  with_game(() => {
+    output = after_holding_in_the_rain("")
+    expect openings(output).row("Today").has("rain: 2 climbs at most")
+    expect prospects(output).headings == ["0", "1", "2"]
+    expect after(output, "\nIn this weather you can climb only 2 palms.\n")
+      .contains("\nYou would have 4 baskets to hold.\n")
+    expect conduct(output, "You") == "6 Belém 2 (home) BROKEN"
+    expect sales(output).cells("You", ["Stored", "Earned"]) == ["4", "-R$30"]
+  })
+}
+
+test "stored baskets sell the next morning without a climb, or else spoil" with scenarios {
+  with_game(() => {
+    output = morning(after_holding_in_the_rain("0 a\nsame hold 1\n"), 2)
+    expect prospects_for(output, 0) == ["R$100", "R$48", "R$84"]
+    expect sales(output).cells("You", ["Word", "Day-old", "Spoiled"]) == ["kept", "3", "1"]
+    expect prices(output).cell("Day-old price", "Acará") == "R$30"
+    expect final_table(output).cells("You", ["Purse", "Picked", "Sold", "Stored", "Spoiled"])
+      == ["R$60", "4", "3", "0", "1"]
+  })
+}
+
 test "quitting or the end of input stops the game at either question" with scenarios {
   input = each("", "quit\n1 b\nsame\n", "1 b\n", "1 b\nquit\nsame\n")
   with_game(() => {
@@ -95,5 +125,24 @@ test "\"same\" keeps your word at every landing" with scenarios {
     output = transcript("2 {landing}\nsame hold 1\n")
     expect output == transcript("2 {landing}\n2 {landing} hold 1\n")
     expect output.contains("You        2 {landing}  2 {landing}  kept")
+  })
+}
+
+test "a tie with a rival is a shared win, and the final table has you first" with scenarios {
+  with_game(() => {
+    output = transcript("3 a\nsame\n", "--seed 7 --mornings 1")
+    expect conduct(output, "Jaci") == "4 Acará 3 Combu BROKEN"
+    expect final_table(output).labels() == ["You", "Jaci", "Dona Zefa", "Tião"]
+    expect final_table(output).column("Purse") == ["R$243", "R$243", "R$222", "R$222"]
+    expect output.ends_with("\nYou share the win with Jaci.\n")
+  })
+}
+
+test "two rivals can share the win" with scenarios {
+  with_game(() => {
+    output = transcript("4 b\nsame\n", "--seed 6 --mornings 1")
+    expect ["Dona Zefa", "Tião", "Jaci", "You"].map(name => final_table(output).cell(name, "Purse"))
+      == ["R$132", "R$132", "R$28", "R$28"]
+    expect output.ends_with("\nDona Zefa and Tião win, R$104 ahead of you.\n")
   })
 }

@@ -3,7 +3,8 @@ import server/scenarios
 import /src/main { transcript, with_game }
 import ./scenes { all_name_belem, offered_morning, second_morning }
 import ./screen {
-  after, conduct, earned, final_table, morning, openings, prospects, prospects_for, standings,
+  after, conduct, earned, ends_report, final_table, is_only_reply, morning, openings, prospects,
+  prospects_for, standings,
 }
 
 test "\"look\" prints the prospects at either question, and asks again" with scenarios {
@@ -58,6 +59,35 @@ test "a leaver's store is split too, and the odd basket goes to the first landin
     expect standings(second).cell("Jaci", "Stored") == "1"
     expect second.contains("I'm thinking 3 palms for Acará.")
     expect prospects_for(second, 4) == ["R$300", "R$44", "R$84"]
+  })
+}
+
+test "the odd basket of a rival who leaves Combu counts at Acará" with scenarios {
+  with_game(() => {
+    second = morning(transcript("6 a\nsame\n2 c pay jaci 60\n", "--seed 6 --mornings 4"), 2)
+    expect standings(second).cell("Jaci", "Stored") == "5"
+    expect second.contains("I'm thinking 2 palms for Combu.")
+    expect second.contains("Jaci takes your R$60.")
+
+    // Of her 9 baskets, 5 count at Acará and 4 at Belém.
+    expect prospects_for(second, 2) == ["R$158", "R$46", "R$270"]
+  })
+}
+
+test "the table says that a leaver's load is split, even if it's empty" with scenarios {
+  with_game(() => {
+    input = "2 b\nsame\n".repeat(4) + "2 a pay zefa 1\nsame\n"
+    fifth = morning(transcript(input, "--seed 44 --mornings 5"), 5)
+    expect standings(fifth).cell("Dona Zefa", "Stored") == "0"
+    expect is_only_reply(fifth, "Dona Zefa takes your R$1.")
+    expect fifth.lines().has(
+      "Dona Zefa is paid to leave Acará, so that load is split between the other two landings."
+    )
+
+    expect conduct(fifth, "Dona Zefa") == "0 Acará 0 (home) kept"
+    expect ends_report(fifth, "You paid Dona Zefa R$1 to stay away from Acará: kept.")
+    expect earned(fifth, "You") == 282
+    expect final_table(fifth).cell("Dona Zefa", "Purse") == "R$1,042"
   })
 }
 

@@ -49,3 +49,15 @@ test "a gain alone doesn't make Jaci lie, if keeping her word is best for her le
       == "3 Acará 3 Acará kept"
   })
 }
+
+test "Jaci lies for a small gain on the morning after you broke your word" with scenarios {
+  (your_deed, her_conduct, hers, yours) =
+    each(("2 b", "3 Belém 2 Belém BROKEN", 118, 118), ("same", "3 Belém 3 Belém kept", 141, 94))
+  with_game(() => {
+    output = transcript("3 b\n{your_deed}\n2 b\nsame\n", "--seed 16 --mornings 4")
+    expect sales(output).cell("You", "Word") == if your_deed == "same" { "kept" } else { "BROKEN" }
+    second = morning(output, 2)
+    expect conduct(second, "Jaci") == her_conduct
+    expect (earned(second, "Jaci"), earned(second, "You")) == (hers, yours)
+  })
+}

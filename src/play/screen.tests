@@ -17,7 +17,7 @@ pub fn morning(output: Str, number: Int) -> Text { after(output, "=== Morning {n
 pub fn unwrapped(text: Str) -> Text { text.words().list().join(" ") }
 
 // A printed table. Each row is kept under the label at its left, in the order printed.
-pub type Table { headings: List<Text>, rows: Map<Text, List<Text>> }
+pub data Table { headings: List<Text>, rows: Map<Text, List<Text>> }
 
 // A table's line is indented, and its cells are at least two spaces apart. The label may be blank.
 fn label_and_cells(line: Str) -> (Text, List<Text>) {
