@@ -53,6 +53,8 @@ These are the ones that SPEC.md, README.md and the game's printed rules (src/hel
   other sellers at its landing, whoever those are.
 - Tião bluffs about as often as he is trusted.
 - A gain isn't enough to make Jaci lie, since her only possible lie is her best order for the lead.
+  If that order keeps her word by selling nothing, she asks the same gain of it, but only over what
+  she would otherwise do.
 
 ### Deals
 - You're always one of the two pickers in a deal. Only a rival who speaks before you can offer.

@@ -98,13 +98,6 @@ pub fn Rival.announce(self, board: Board, secrets: Secrets, barred: Landing? = n
   Word { climbs, landing: best.landing }
 }
 
-fn Rival.would_break_word(self, board: Board, gain: Int) -> Bool {
-  match self {
-    :zefa | :tiao => false
-    :jaci => gain > if board.reputation(:you).broke_last_word { 0 } else { jaci_loyalty }
-  }
-}
-
 // Chooses the rival's real order, once everyone has spoken. `barred` is a landing that the rival
 // has taken a fee to stay away from.
 pub fn Rival.commit(self, board: Board, secrets: Secrets, barred: Landing? = none) -> Order {
@@ -157,51 +150,72 @@ fn Rival.free_choice(self, board: Board, secrets: Secrets) -> Order {
     board.word(:zefa) == Word { climbs: result.climbs, landing: result.landing }
   }
 
-  // Jaci never lies out of spite: she expects a lie to pay her more than keeping her word would.
-  claim if self is :jaci and board.word(:jaci) is some(said) {
-    own = board.outlook(secrets.means, board.forecast(:jaci))
-    kept = Outlook { ..own, aim: :lead }.best_hold(said.climbs, said.landing)
-    result == kept or own.value(result) > own.value(kept)
-  }
-
-  // She lies only if she expects more for her purse than from every order that keeps her word: over
-  // R$25 more, or anything more after you broke yours.
+  // Jaci departs from her word only for her own purse: for over R$25 more, or anything more after
+  // you broke yours. A lie has to beat every order that keeps her word by that much. An order that
+  // keeps it is the announced one with the best hold for the lead, or beats that one by that much.
   claim if self is :jaci and board.word(:jaci) is some(said) {
     own = board.outlook(secrets.means, board.forecast(:jaci))
     margin = if board.reputation(:you).broke_last_word { 0 } else { 25 }
-    said.is_kept(result, secrets.means.split(result)) or every honest: Order {
-      if secrets.means.allows(honest) and said.is_kept(honest, secrets.means.split(honest)) {
-        own.value(result) > own.value(honest) + margin
+    if said.is_kept(result, secrets.means.split(result)) {
+      as_said = Outlook { ..own, aim: :lead }.best_hold(said.climbs, said.landing)
+      result == as_said or own.value(result) > own.value(as_said) + margin
+    } else {
+      every honest: Order {
+        if secrets.means.allows(honest) and said.is_kept(honest, secrets.means.split(honest)) {
+          own.value(result) > own.value(honest) + margin
+        }
       }
     }
   }
 
-  outlook = @outlook(board, secrets)
-  best = outlook.best_reply()
-  if @is_bluffing(board, secrets) { return best }
-
   word = board.word(@seat) else panic("a rival speaks before committing")
-  faithful = outlook.best_hold(word.climbs, word.landing)
+  outlook = @outlook(board, secrets)
+  match self {
+    :zefa => as_announced(outlook, word)
+    :tiao if @is_bluffing(board, secrets) => outlook.best_reply()
+    :tiao => as_announced(outlook, word)
+    :jaci => jacis_order(board, outlook, word)
+  }
+}
 
-  // A lie has to pay the liar more than any honest order. What it would cost the others is no
-  // reason to tell one. An order that climbs as promised and sells nothing is no lie.
+// The palms and the landing of the word, with the best number of baskets held back.
+fn as_announced(outlook: Outlook, word: Word) -> Order {
+  outlook.best_hold(word.climbs, word.landing)
+}
+
+// Jaci takes her best order for the lead only if it gains enough for her own purse. What it would
+// cost the others is no reason to go back on what she said.
+fn jacis_order(board: Board, outlook: Outlook, word: Word) -> Order {
+  (best, faithful) = (outlook.best_reply(), as_announced(outlook, word))
   own = Outlook { ..outlook, aim: :purse }
-  is_lie = not word.is_kept(best, secrets.means.split(best))
-  to_beat = if is_lie { own.best_hold(word.climbs, word.landing) } else { faithful }
 
-  // An honest order that names another landing sells nothing, so `best_hold` has weighed its like.
-  prove every honest: Order {
-    if is_lie
-        and secrets.means.allows(honest)
-        and word.is_kept(honest, secrets.means.split(honest)) {
-      own.value(honest) <= own.value(to_beat)
-    }
-  } by {
-    if honest.landing != word.landing { staying_home_is_alike(own, honest, word.landing) }
+  // Her best order can keep her word and yet differ from `faithful`, by selling nothing. The two
+  // then tie for the lead, and the search took `best` only because it names an earlier landing.
+  // That's no reason to change her plan, so she asks the same gain of it as of a lie.
+  if word.is_kept(best, outlook.means.split(best)) {
+    return if tempts_jaci(board, own.value(best) - own.value(faithful)) { best } else { faithful }
   }
 
-  gain = own.value(best) - own.value(to_beat)
-  if @would_break_word(board, gain) { best } else { faithful }
+  gain = own.value(best) - best_honest_value(own, word)
+  if tempts_jaci(board, gain) { best } else { faithful }
+}
+
+fn tempts_jaci(board: Board, gain: Int) -> Bool {
+  gain > if board.reputation(:you).broke_last_word { 0 } else { jaci_loyalty }
+}
+
+// The most that an order can be worth without breaking the word.
+fn best_honest_value(outlook: Outlook, word: Word) -> Int {
+  // An honest order that names another landing sells nothing, so `best_hold` has weighed its like.
+  claim every honest: Order {
+    if outlook.means.allows(honest) and word.is_kept(honest, outlook.means.split(honest)) {
+      outlook.value(honest) <= result
+    }
+  } by {
+    if honest.landing != word.landing { staying_home_is_alike(outlook, honest, word.landing) }
+  }
+
+  outlook.value(as_announced(outlook, word))
 }
 
 // Whether the rival, who has just spoken, would pay you to stay away from their landing.

@@ -81,8 +81,8 @@ test "Jaci's price is a gain of more than R$25, or of anything after your lie al
   var board = board_with(:jaci, none, to(:combu, 3))
   board.reputations[Int(liar)].broke_last_word = true
   price = if liar is :you { 0 } else { 25 }
-  expect not Rival.jaci.would_break_word(board, price)
-  expect Rival.jaci.would_break_word(board, price + 1)
+  expect not tempts_jaci(board, price)
+  expect tempts_jaci(board, price + 1)
 }
 
 test "a rival shares a rich landing that you claim, though an empty one would pay more" {
