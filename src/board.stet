@@ -48,6 +48,10 @@ pub fn Board.reputation(self, seat: Seat) -> Reputation { @reputations[Int(seat)
 
 pub fn Board.word(self, seat: Seat) -> Word? { @words[Int(seat)] }
 
+pub fn Board.has_named(self, seat: Seat, landing: Landing) -> Bool {
+  @word(seat)?.landing == landing
+}
+
 pub fn Board.with_word(self, seat: Seat, word: Word) -> Board {
   var words = @words
   words[Int(seat)] = word

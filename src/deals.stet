@@ -15,7 +15,7 @@ pub fn Deal.barred_for(self, seat: Seat) -> Landing? {
 
 // The taker, if they're paid to leave the very landing that they named.
 pub fn Deal.leaver(self, heard: Board) -> Seat? {
-  if heard.word(@taker)?.landing == @landing { @taker } else { none }
+  if heard.has_named(@taker, @landing) { @taker } else { none }
 }
 
 // What you can add to your announcement.
@@ -32,8 +32,9 @@ pub fn Bargain.obstacle(self, word: Word, heard: Board, offer: Deal?) -> Obstacl
       if word.landing == offered.landing { :same_landing(offered.landing) } else { none }
     }
     :pay(rival, _) => {
+      if heard.has_named(rival.seat, word.landing) { return none }
       said = try heard.word(rival.seat)
-      if said.landing == word.landing { none } else { :named_another(rival, said.landing) }
+      :named_another(rival, said.landing)
     }
   }
 }

@@ -62,15 +62,11 @@ pub fn Rival.cost_of_staying_away(self, board: Board, secrets: Secrets, landing:
   outlook.value(outlook.best_reply()) - outlook.value(outlook.best_away_from(landing))
 }
 
-fn Rival.has_named(self, board: Board, landing: Landing?) -> Bool {
-  board.word(@seat) is some(word) and word.landing == landing
-}
-
 // Dona Zefa never breaks her word, so no fee moves her from the landing that she named, unless her
 // best order elsewhere would still keep it. That's so if she'd climb as she said, and sell nothing.
 pub fn Rival.is_bound_to(self, board: Board, secrets: Secrets, landing: Landing) -> Bool {
-  word = board.word(@seat) else return false
-  if self is not :zefa or word.landing != landing { return false }
+  if self is not :zefa or not board.has_named(@seat, landing) { return false }
+  word = board.word(@seat) else panic("she has named a landing")
   elsewhere = @outlook(board, secrets).best_away_from(landing)
   not word.is_kept(elsewhere, secrets.means.split(elsewhere))
 }
@@ -107,7 +103,7 @@ pub fn Rival.commit(self, board: Board, secrets: Secrets, barred: Landing? = non
   claim secrets.means.allows(result)
 
   // A rival who is paid to leave the landing that they named chooses their best order at another.
-  claim if @has_named(board, barred) {
+  claim if barred is some(left) and board.word(@seat)?.landing == left {
     view = Outlook { ..board.outlook(secrets.means, board.forecast(@seat)), aim: :lead }
     result.landing != barred and every other: Order {
       if secrets.means.allows(other) and other.landing != barred {
@@ -123,7 +119,7 @@ pub fn Rival.commit(self, board: Board, secrets: Secrets, barred: Landing? = non
     board.word(:zefa) is some(word) and word.is_kept(result, secrets.means.split(result))
   }
 
-  if barred is some(landing) and @has_named(board, landing) {
+  if barred is some(landing) and board.has_named(@seat, landing) {
     @outlook(board, secrets).best_away_from(landing)
   } else {
     @free_choice(board, secrets)

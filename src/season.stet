@@ -325,6 +325,16 @@ pub fn Season.commit(self, your_word: Word, bargain: Bargain? = none) -> Commitm
 
   claim result.fits_deal()
 
+  // The leaver, whose load the table splits, is the one rival whose order a deal moves.
+  claim every rival: Rival {
+    order = result.orders[Int(rival)]
+    if result.deal is some(deal) and deal.leaver(result.board) == rival.seat {
+      order.landing != deal.landing
+    } else {
+      order == rival.commit(result.board, @secrets(rival), none)
+    }
+  }
+
   // No fee of yours goes to a rival who had already named another landing.
   claim if result.deal is some(deal) and @board.word(deal.taker) is some(said) {
     said.landing == your_word.landing
