@@ -51,13 +51,14 @@ fn Rival.best_plan(self, board: Board, secrets: Secrets, barred: Landing?) -> Pl
   plans.max_by(plan => plan.value) else panic("there are landings")
 }
 
-// What the rival would give up by staying away from this landing. One who has yet to speak can name
-// another, and have the others make way there. One who has spoken can only change their order.
-pub fn Rival.cost_of_staying_away(self, board: Board, secrets: Secrets, landing: Landing) -> Int {
-  word = board.word(@seat)
-    else return @best_plan(board, secrets, none).value - @best_plan(board, secrets, landing).value
+// What a rival who has yet to speak gives up by naming any landing but this one. The others would
+// make way for them there instead.
+pub fn Rival.cost_of_naming_another(self, board: Board, secrets: Secrets, landing: Landing) -> Int {
+  @best_plan(board, secrets, none).value - @best_plan(board, secrets, landing).value
+}
 
-  if word.landing != landing { return 0 }
+// What a rival gives up by leaving the landing that they named. Only their order can change now.
+fn Rival.cost_of_leaving(self, board: Board, secrets: Secrets, landing: Landing) -> Int {
   outlook = @outlook(board, secrets)
   outlook.value(outlook.best_reply()) - outlook.value(outlook.best_away_from(landing))
 }
@@ -73,7 +74,14 @@ pub fn Rival.is_bound_to(self, board: Board, secrets: Secrets, landing: Landing)
 
 // Whether the rival would take this fee to stay away from this landing.
 pub fn Rival.would_take(self, board: Board, secrets: Secrets, landing: Landing, fee: Int) -> Bool {
-  not @is_bound_to(board, secrets, landing) and fee > @cost_of_staying_away(board, secrets, landing)
+  // An offer to a rival who has named another landing is refused before they hear it.
+  proved require board.word(@seat) is none or board.has_named(@seat, landing)
+
+  if board.has_named(@seat, landing) {
+    not @is_bound_to(board, secrets, landing) and fee > @cost_of_leaving(board, secrets, landing)
+  } else {
+    fee > @cost_of_naming_another(board, secrets, landing)
+  }
 }
 
 // The rival has spoken, and can climb what they said unless it's a bluff.

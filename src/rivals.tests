@@ -129,7 +129,7 @@ test "staying away costs a rival something only at the landing that they wanted"
   (rival, secrets, barred) = (each(Rival.all), each(sober, tempted), each(Landing.all))
   board = board_with(rival, none, to(:combu, 6))
   (wanted, named) = (rival.announce(board, secrets), rival.announce(board, secrets, barred))
-  cost = rival.cost_of_staying_away(board, secrets, barred)
+  cost = rival.cost_of_naming_another(board, secrets, barred)
   expect named.landing != barred
   expect if wanted.landing == barred { cost > 0 } else { cost == 0 and named == wanted }
 }
@@ -145,21 +145,20 @@ test "the cost of staying away, worked out by hand" {
   }
 
   secrets = Secrets { ..sober, means: Means { ..sober.means, ripe: 1 } }
-  expect Rival.zefa.cost_of_staying_away(board, secrets, :combu) == 2 * 110 - 2 * 84
+  expect Rival.zefa.cost_of_naming_another(board, secrets, :combu) == 2 * 110 - 2 * 84
 }
 
-test "staying away costs a rival who has spoken nothing, unless they named that landing" {
-  // Belém is empty, so it's where they would do best.
-  (rival, secrets, named) = (each(Rival.all), each(sober, tempted), each(Landing.all))
-  board = board_with(rival, to(named, 3), to(:combu, 6))
-  cost = rival.cost_of_staying_away(board, secrets, :belem)
-  expect if named is :belem { cost > 0 } else { cost == 0 }
+test "leaving the landing that they named costs something if it's where they'd do best" {
+  // Belém is empty.
+  (rival, secrets) = (each(Rival.all), each(sober, tempted))
+  board = board_with(rival, to(:belem, 3), to(:combu, 6))
+  expect rival.cost_of_leaving(board, secrets, :belem) > 0
 }
 
 test "leaving the landing that they named costs nothing if they'd do better elsewhere" {
   rival = each(Rival.all)
   board = board_with(rival, to(:acara, 3), to(:acara, 6))
-  expect rival.cost_of_staying_away(board, sober, :acara) == 0
+  expect rival.cost_of_leaving(board, sober, :acara) == 0
 }
 
 // A last morning on which Combu pays best, and everyone but this rival rests.
@@ -178,14 +177,13 @@ const one_palm = Secrets { ..sober, means: Means { ..sober.means, ripe: 1 } }
 test "the cost of leaving goes by their best order, and not by the palms that they announced" {
   rival = each(Rival.all)
   board = quiet_board(rival, to(:combu, each(0, 1)))
-  expect rival.cost_of_staying_away(board, one_palm, :combu) == 2 * 110 - 2 * 84
+  expect rival.cost_of_leaving(board, one_palm, :combu) == 2 * 110 - 2 * 84
 }
 
 test "Tião and Jaci leave for a fee above the cost, but no fee buys Dona Zefa's word" {
   (rival, fee) = (each(Rival.all), each(52, 53, 200))
   board = quiet_board(rival, to(:combu, 1))
   expect rival.would_take(board, one_palm, :combu, fee) == (fee > 52 and rival is not :zefa)
-  expect rival.would_take(board, one_palm, :belem, 1)
 }
 
 test "Dona Zefa takes a fee for the landing that she named, if her word would still be kept" {

@@ -244,6 +244,7 @@ fn Season.open_morning(edit self, today: Day) {
 // between you have spoken.
 fn Season.takes_fee(self, rival: Rival, your_word: Word, fee: Fee) -> Bool {
   proved require @is_at_dawn()
+  proved require Bargain.pay(rival, fee).obstacle(your_word, @board, @offer) is none
 
   // A rival answers from the public board and their own secrets, about the landing that you named.
   claim before Rival.would_take(taker, heard, secrets, landing) {
@@ -266,7 +267,7 @@ fn Season.takes_fee(self, rival: Rival, your_word: Word, fee: Fee) -> Bool {
 
 // Returns the deal that your bargain leads to, or none if it's turned down.
 fn Season.strike(self, your_word: Word, bargain: Bargain) -> Deal? {
-  proved require @is_at_dawn()
+  proved require @is_at_dawn(), bargain.obstacle(your_word, @board, @offer) is none
 
   match bargain {
     :accept => @offer

@@ -296,7 +296,7 @@ test "a rival takes just a fee that's more than staying away costs them in their
   plain = season.commit(word)
   var heard = copy plain.board
   for later in Int(rival.seat)..4 { heard.words[later] = none }
-  cost = rival.cost_of_staying_away(heard, season.secrets(rival), :belem)
+  cost = rival.cost_of_naming_another(heard, season.secrets(rival), :belem)
 
   if Fee.of(cost) is some(fee) {
     refused = season.commit(word, Bargain.pay(rival, fee))
@@ -427,7 +427,9 @@ test "offers and answers are the same, however bare your grove" {
     expect other.first_offer() == one.offer
     if one.offer is not none { offers += 1 }
     for rival in Rival.all {
-      expect other.takes_fee(rival, modest.word, 10) == one.takes_fee(rival, modest.word, 10)
+      // A rival who has spoken can only be paid to leave the landing that they named.
+      word = Word { climbs: 2, landing: one.board.word(rival.seat)?.landing else Landing.belem }
+      expect other.takes_fee(rival, word, 10) == one.takes_fee(rival, word, 10)
     }
 
     _ = one.play(modest)
