@@ -162,6 +162,12 @@ pub fn Season.speakers_after_you(self) -> List<Rival> {
   @speakers()[@your_turn()..].filter_map(seat => Rival.at(seat))
 }
 
+// How many rivals speak between your offer and this one's answer. A rival who spoke before you
+// answers at once, and any other waits for their turn.
+pub fn Season.speeches_before_answer(self, rival: Rival) -> Size {
+  @speakers_after_you().find(rival) else 0
+}
+
 fn Season.your_turn(self) -> Int { @speakers().find(:you) else panic("everyone speaks") }
 
 // Returns the board once each of these rivals has spoken, having heard the ones before.
@@ -198,13 +204,6 @@ fn Season.hear(self, speakers: [Rival], take board: Board, deal: Deal? = none) -
   board
 }
 
-// The board as it was when this rival had just spoken. Those before you speak in the seats' order.
-fn Season.board_after(self, rival: Rival) -> Board {
-  var words = @board.words
-  for later in Int(rival.seat) + 1..words.size { words[later] = none }
-  Board { ..@board, words }
-}
-
 // Only the first rival who would offer you a deal does so.
 fn Season.first_offer(self) -> Deal? {
   proved require @has_sound_words(@board)
@@ -216,9 +215,14 @@ fn Season.first_offer(self) -> Deal? {
     heard == Board { ..@board, words: heard.words } and secrets == @secrets(rival)
   }
 
-  for rival in Rival.all {
-    word = @board.word(rival.seat) else continue
-    if not @has_grudge(rival) and rival.would_offer(@board_after(rival), @secrets(rival)) {
+  // Each decides as they finish speaking, so they haven't heard the later words on the board.
+  var heard = Board { ..@board, words: [none; 4] }
+  for rival in @speakers_before_you() {
+    invariant heard == Board { ..@board, words: heard.words }
+
+    word = @board.word(rival.seat) else panic("these rivals have spoken")
+    heard = heard.with_word(rival.seat, word)
+    if not @has_grudge(rival) and rival.would_offer(heard, @secrets(rival)) {
       return Deal { payer: rival.seat, taker: :you, landing: word.landing, fee: offered_fee }
     }
   }
@@ -240,8 +244,7 @@ fn Season.open_morning(edit self, today: Day) {
   @offer = @first_offer()
 }
 
-// A rival who has spoken answers your offer at once. Any other answers in their turn, once those
-// between you have spoken.
+// Whether the rival takes your offer, on the words that they've heard when they answer it.
 fn Season.takes_fee(self, rival: Rival, your_word: Word, fee: Fee) -> Bool {
   proved require @is_at_dawn()
   proved require Bargain.pay(rival, fee).obstacle(your_word, @board, @offer) is none
@@ -259,8 +262,7 @@ fn Season.takes_fee(self, rival: Rival, your_word: Word, fee: Fee) -> Bool {
   }
 
   if @has_grudge(rival) { return false }
-  is_yet_to_speak = @board.word(rival.seat) is none
-  between = @speakers_after_you().filter(other => is_yet_to_speak and Int(other) < Int(rival))
+  between = @speakers_after_you()[..@speeches_before_answer(rival)]
   heard = @hear(between, @board.with_word(:you, your_word))
   rival.would_take(heard, @secrets(rival), your_word.landing, fee)
 }
