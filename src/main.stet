@@ -7,9 +7,9 @@ import ./deals { Bargain, Deal }
 import ./picker { Means, Order }
 import ./reputation { Word }
 import ./rivals { Rival }
-import ./board { Board }
+import ./board { Board, Seat }
 import ./screens
-import ./season { Mornings, Season }
+import ./season { Commitments, Mornings, Season }
 
 const help_text: Str = embed "help.txt"
 
@@ -124,16 +124,8 @@ fn ask_order(word: Word, heard: Board, means: Means, deal: Deal?) -> Order {
   }
 }
 
-// Prints nothing unless you offered this rival a fee.
-fn print_answer(rival: Rival, bargain: Bargain?, deal: Deal?) {
-  if bargain is some(:pay(asked, fee)) and asked == rival {
-    Console.print(screens.answer(rival, fee, deal is not none))
-  }
-}
-
-// A speaker answers your offer just before their speech, and makes their own just after it.
-// `deal` is the one on offer before you speak, and the one that was struck afterward.
-fn print_speeches(speakers: [Rival], board: Board, bargain: Bargain?, deal: Deal?) {
+// A rival's offer to you comes just after their speech.
+fn print_speeches(speakers: [Rival], board: Board, offer: Deal? = none) {
   proved require every rival in speakers { board.word(rival.seat) is not none }
 
   claim before screens.speech(rival, word) { board.word(rival.seat) == word }
@@ -141,9 +133,23 @@ fn print_speeches(speakers: [Rival], board: Board, bargain: Bargain?, deal: Deal
 
   for rival in speakers {
     word = board.word(rival.seat) else panic("these rivals have spoken")
-    print_answer(rival, bargain, deal)
     Console.print(screens.speech(rival, word))
-    if deal is some(offer) and offer.payer == rival.seat { Console.print(screens.offer(offer)) }
+    if offer is some(terms) and terms.payer == rival.seat { Console.print(screens.offer(terms)) }
+  }
+}
+
+// Prints the speeches that follow your announcement, with the answer to any offer of yours.
+fn print_replies(season: Season, sealed: Commitments, bargain: Bargain?) {
+  proved require every seat: Seat { sealed.board.word(seat) is not none }
+
+  speakers = season.speakers_after_you()
+  if bargain is some(:pay(rival, fee)) {
+    turn = season.speeches_before_answer(rival)
+    print_speeches(speakers[..turn], sealed.board)
+    Console.print(screens.answer(rival, fee, sealed.deal is not none))
+    print_speeches(speakers[turn..], sealed.board)
+  } else {
+    print_speeches(speakers, sealed.board)
   }
 }
 
@@ -193,12 +199,11 @@ fn play_morning(edit season: Season) {
   claim if succeeds { season.mornings_played == old season.mornings_played + 1 }
 
   Console.print(screens.dawn(season))
-  print_speeches(season.speakers_before_you(), season.board, none, season.offer)
+  print_speeches(season.speakers_before_you(), season.board, season.offer)
   (word, bargain) = ask_word(season.board, season.your_means(), season.offer)
 
   sealed = season.commit(word, bargain)
-  for rival in season.speakers_before_you() { print_answer(rival, bargain, sealed.deal) }
-  print_speeches(season.speakers_after_you(), sealed.board, bargain, sealed.deal)
+  print_replies(season, sealed, bargain)
   Console.print("\nThe rivals have made their real choices, in secret.")
   Console.print(screens.prospects(sealed.board, season.your_means(), sealed.deal))
   order = ask_order(word, sealed.board, season.your_means(), sealed.deal)
