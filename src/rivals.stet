@@ -22,7 +22,7 @@ pub const offered_fee = 30
 pub data Secrets { means: Means, whim: Percent }
 
 // An order, and what it's worth by the rival's own forecast and measure.
-data Plan { order: Order, value: Int }
+data ValuedOrder { order: Order, value: Int }
 
 pub fn Rival.at(seat: Seat) -> Rival? { Rival.all.first_where(rival => rival.seat == seat) }
 
@@ -38,23 +38,23 @@ fn Rival.is_bluffing(self, board: Board, secrets: Secrets) -> Bool {
 }
 
 // Tries naming each landing but `barred`, to see how far the others would make way there.
-fn Rival.best_plan(self, board: Board, secrets: Secrets, barred: Landing?) -> Plan {
+fn Rival.best_to_announce(self, board: Board, secrets: Secrets, barred: Landing?) -> ValuedOrder {
   claim secrets.means.allows(result.order) and result.order.landing != barred
 
   usual_climbs = @outlook(board, secrets).best_reply().climbs
-  plans = Landing.all.filter(landing => landing != barred).map(landing => {
+  choices = Landing.all.filter(landing => landing != barred).map(landing => {
     outlook = @outlook(board.with_word(@seat, Word { climbs: usual_climbs, landing }), secrets)
     order = outlook.best_at(landing)
-    Plan { order, value: outlook.value(order) }
+    ValuedOrder { order, value: outlook.value(order) }
   })
 
-  plans.max_by(plan => plan.value) else panic("there are landings")
+  choices.max_by(choice => choice.value) else panic("there are landings")
 }
 
 // What a rival who has yet to speak gives up by naming any landing but this one. The others would
 // make way for them there instead.
 pub fn Rival.cost_of_naming_another(self, board: Board, secrets: Secrets, landing: Landing) -> Int {
-  @best_plan(board, secrets, none).value - @best_plan(board, secrets, landing).value
+  @best_to_announce(board, secrets, none).value - @best_to_announce(board, secrets, landing).value
 }
 
 // What a rival gives up by leaving the landing that they named. Only their order can change now.
@@ -96,7 +96,7 @@ pub fn Rival.announce(self, board: Board, secrets: Secrets, barred: Landing? = n
   claim result.landing != barred
   claim @is_bluffing(board, secrets) or result.climbs <= secrets.means.most_climbs()
 
-  best = @best_plan(board, secrets, barred).order
+  best = @best_to_announce(board, secrets, barred).order
   threat = board.estimated_means(@seat).most_climbs()
   climbs = if @is_bluffing(board, secrets) { max(threat, best.climbs) } else { best.climbs }
   Word { climbs, landing: best.landing }
