@@ -68,3 +68,10 @@ test "the cheat always betrays a deal, and the chancer only if the table shows m
     == Order { climbs: 4, landing: if betrays { :acara } else { :belem } }
   expect player.order(board, full_grove, word, none) == Order { climbs: 4, landing: :belem }
 }
+
+test "the rivals can be beaten, but a simple habit doesn't walk over them" {
+  set_time_limit(120s)
+  habits: List<Climbs> = [3, 4, 6]
+  wins = habits.map(palms => Player { ..habit, palms }.tally(0, 30).wins_of(:you))
+  expect wins.any(count => count >= 5) and wins.all(count => count <= 20)
+}

@@ -1,4 +1,4 @@
-const even_day = Day { weather: :fair, openings: [88, 90, 88] }
+import ./market { even_day }
 
 // A morning on which everyone is fully trusted, and has named two palms and Acará.
 fn all_to_acara() -> Board {

@@ -1,5 +1,8 @@
 import random
 
+// A fair morning on which each landing opens at its usual price.
+pub const even_day = Day { weather: :fair, openings: [88, 90, 88] }
+
 const plain_day = Day { weather: :fair, openings: [80, 90, 70] }
 
 test "an empty river pays the opening price" {

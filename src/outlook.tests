@@ -1,6 +1,5 @@
 import random
-
-const even_day = Day { weather: :fair, openings: [88, 90, 88] }
+import ./market { even_day }
 
 const midseason = Outlook {
   today: even_day,

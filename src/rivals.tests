@@ -1,9 +1,9 @@
-import ./market { Day, Landing }
+import ./market { Day, Landing, even_day }
 import ./reputation { Reputation }
 
-const even_day = Day { weather: :fair, openings: [88, 90, 88] }
 const sober = Secrets { means: Means { weather: :fair, ripe: 8, stored: 0 }, whim: 99 }
 const tempted = Secrets { ..sober, whim: 0 }
+const one_palm = Secrets { ..sober, means: Means { ..sober.means, ripe: 1 } }
 
 // Everyone else has named three palms at Acará, but for you, and is fully trusted.
 fn board_with(rival: Rival, own_word: Word?, your_word: Word) -> Board {
@@ -18,6 +18,20 @@ fn board_with(rival: Rival, own_word: Word?, your_word: Word) -> Board {
   board.reputations[Int(rival.seat)].trust = 70
   board.words[Int(rival.seat)] = own_word
   board.words[Int(Seat.you)] = your_word
+  board
+}
+
+// A last morning on which Combu pays best, and everyone but this rival rests.
+fn quiet_board(rival: Rival, own_word: Word?) -> Board {
+  var board = Board {
+    today: Day { weather: :fair, openings: [60, 90, 120] },
+    tomorrow: none,
+    mornings_after: 0,
+    reputations: [Reputation { trust: 100 }; 4],
+    words: [to(:combu, 0); 4],
+  }
+
+  board.words[Int(rival.seat)] = own_word
   board
 }
 
@@ -136,16 +150,8 @@ test "staying away costs a rival something only at the landing that they wanted"
 
 test "the cost of staying away, worked out by hand" {
   // Everyone else rests, so her one palm sells at R$120 - 2 * R$5, or else at R$90 - 2 * R$3.
-  board = Board {
-    today: Day { weather: :fair, openings: [60, 90, 120] },
-    tomorrow: none,
-    mornings_after: 0,
-    reputations: [Reputation { trust: 100 }; 4],
-    words: [to(:acara, 0), none, to(:acara, 0), to(:acara, 0)],
-  }
-
-  secrets = Secrets { ..sober, means: Means { ..sober.means, ripe: 1 } }
-  expect Rival.zefa.cost_of_naming_another(board, secrets, :combu) == 2 * 110 - 2 * 84
+  board = quiet_board(:zefa, none)
+  expect Rival.zefa.cost_of_naming_another(board, one_palm, :combu) == 2 * 110 - 2 * 84
 }
 
 test "leaving the landing that they named costs something if it's where they'd do best" {
@@ -160,19 +166,6 @@ test "leaving the landing that they named costs nothing if they'd do better else
   board = board_with(rival, to(:acara, 3), to(:acara, 6))
   expect rival.cost_of_leaving(board, sober, :acara) == 0
 }
-
-// A last morning on which Combu pays best, and everyone but this rival rests.
-fn quiet_board(rival: Rival, own_word: Word) -> Board {
-  Board {
-    today: Day { weather: :fair, openings: [60, 90, 120] },
-    tomorrow: none,
-    mornings_after: 0,
-    reputations: [Reputation { trust: 100 }; 4],
-    words: [to(:combu, 0); 4],
-  }.with_word(rival.seat, own_word)
-}
-
-const one_palm = Secrets { ..sober, means: Means { ..sober.means, ripe: 1 } }
 
 test "the cost of leaving goes by their best order, and not by the palms that they announced" {
   rival = each(Rival.all)

@@ -232,27 +232,6 @@ test "a morning opens with the same whims and words, however bare your grove" {
   expect one.whims == other.whims and one.board == other.board
 }
 
-// Plays a season honestly, taking this many palms to the highest opening price each morning.
-fn wins_by_habit(seed: Int, habit: Climbs) -> Bool {
-  var season = Season(seed, 12)
-  while not season.is_over() {
-    today = season.board.today
-    landing = Landing.all.max_by(at => today.opening(at)) else panic("there are landings")
-    climbs = min(habit, season.your_means().most_climbs())
-    _ = season.play(Turn { word: Word { climbs, landing }, climbs, landing, hold: 0 })
-  }
-
-  Rival.all.all(rival => season.purse(:you) > season.purse(rival.seat))
-}
-
-test "the rivals can be beaten, but a simple habit doesn't walk over them" {
-  set_time_limit(120s)
-  seeds = List.filled_by(30, seed => seed)
-  habits: List<Climbs> = [3, 4, 6]
-  wins = habits.map(habit => seeds.count(seed => wins_by_habit(seed, habit)))
-  expect wins.any(count => count >= 5) and wins.all(count => count <= 20)
-}
-
 const zefa_pays = Deal { payer: :zefa, taker: :you, landing: :acara, fee: 30 }
 
 // Plays the one morning of seed 11 as if Dona Zefa had paid you, once you've named 3 for Belém.
