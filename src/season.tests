@@ -1,15 +1,21 @@
 import ./market { Landing }
 import ./outlook { Outlook }
-import ./picker { Climbs }
 
-type Hold = Int where 0 <= it <= 24
+pub type Hold = Int where 0 <= it <= 24
 
-// A morning's play, which is cut down to what your means allow.
-data Turn { word: Word, climbs: Climbs, landing: Landing, hold: Hold }
+// Your play on one morning, which a test cuts down to what's allowed. With no `deed`, you do as you
+// said.
+pub data Turn { word: Word, deed: Word? = none, hold: Hold = 0 }
 
 fn Turn.order(self, means: Means) -> Order {
-  climbs = min(@climbs, means.most_climbs())
-  Order { climbs, landing: @landing, hold: min(@hold, means.baskets(climbs)) }
+  deed = @deed else @word
+  climbs = min(deed.climbs, means.most_climbs())
+  Order { climbs, landing: deed.landing, hold: min(@hold, means.baskets(climbs)) }
+}
+
+// The same turn, but you climb nothing.
+fn Turn.resting(self) -> Turn {
+  Turn { ..self, deed: Word { ..(@deed else @word), climbs: 0 } }
 }
 
 fn Season.play(edit self, turn: Turn) -> Report {
@@ -18,12 +24,7 @@ fn Season.play(edit self, turn: Turn) -> Report {
   @settle(sealed, order)
 }
 
-const modest = Turn {
-  word: Word { climbs: 2, landing: :belem },
-  climbs: 2,
-  landing: :belem,
-  hold: 0,
-}
+const modest = Turn { word: Word { climbs: 2, landing: :belem } }
 
 test "the turn to speak goes round, and only earlier words are on the board" {
   var season = Season(1, 4)
@@ -58,7 +59,8 @@ test "the forecast comes true, and the last morning has none" {
 test "your real choice doesn't change what the rivals do" (seed: u8, first: Turn, second: Turn) {
   var one = Season(seed, 5), other = Season(seed, 5)
   lines = one.play(first).lines
-  other_lines = other.play(Turn { ..second, word: first.word }).lines
+  other_lines =
+    other.play(Turn { ..second, word: first.word, deed: second.deed else second.word }).lines
   for at in 1..4 { expect lines[at].move == other_lines[at].move }
   expect one.board.tomorrow == other.board.tomorrow
 }
@@ -131,7 +133,11 @@ test "every grove passes one night each morning" (seed: u8, turns: [Turn; 6]) {
 
 test "ripe palms are estimated from what was climbed, and not from what was said" {
   var season = Season(1, 2)
-  _ = season.play(Turn { ..modest, word: Word { climbs: 6, landing: :belem }, climbs: 1 })
+  _ = season.play(Turn {
+    word: Word { ..modest.word, climbs: 6 },
+    deed: Word { ..modest.word, climbs: 1 },
+  })
+
   expect season.board.estimated_means(:you).ripe == 11
 }
 
@@ -172,14 +178,14 @@ test "nobody's climbs change the weather or another's palms" (seed: u8, turns: [
   var one = Season(seed, 6), other = Season(seed, 6)
   for turn in turns {
     _ = one.play(turn)
-    _ = other.play(Turn { ..turn, climbs: 0 })
+    _ = other.play(turn.resting())
     expect one.board.tomorrow == other.board.tomorrow
   }
 
   one = Season(seed, 2)
   other = Season(seed, 2)
   _ = one.play(modest)
-  _ = other.play(Turn { ..modest, climbs: 0 })
+  _ = other.play(modest.resting())
   for rival in Rival.all { expect one.picker(rival.seat) == other.picker(rival.seat) }
 }
 
@@ -208,11 +214,11 @@ test "the rivals play a whole season the same, whatever your real palms" (
     // Your palms are stripped behind the rivals' backs, so that no report tells of it.
     edit yours = other.pickers[Int(Seat.you)]
     yours = Picker.new()
-    for climbs in [6, Int(turn.climbs)] {
+    for climbs in [6, Int((turn.deed else turn.word).climbs)] {
       _ = yours.work(Order { climbs, landing: :belem }, :fair, edit rng)
     }
 
-    rest = Turn { ..turn, climbs: 0 }
+    rest = turn.resting()
     expect one.play(rest).lines == other.play(rest).lines
     expect one.board == other.board
   }

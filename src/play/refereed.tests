@@ -6,15 +6,12 @@ import /src/market { Landing }
 import /src/referee { Referee, Trip }
 import /src/reputation { Word }
 import /src/rivals { Rival }
+import /src/season { Turn }
 import ./screen { first_question }
 
-type Hold = Int where 0 <= it <= 24
-
-// A morning's play, which is cut down to what the screen says that you can do.
-data Turn {
-  word: Word,
-  deed: Word?,
-  hold: Hold,
+// A turn, and what you'd do about deals on that morning.
+data DealingTurn {
+  turn: Turn,
   would_take: Bool = false,
   // The rival to whom you'd offer `fee`.
   rival: Rival = :zefa,
@@ -33,18 +30,19 @@ fn reply(game: HostProcess, line: Str, ending: Str) -> Text {
 
 // Plays a season as a person would, one line at a time, while the referee checks every screen.
 // Returns all that the game printed.
-fn play_refereed(seed: Int, turns: [Turn]) -> Text {
+fn play_refereed(seed: Int, turns: [DealingTurn]) -> Text {
   game = start_command("--seed {seed} --mornings {turns.size}")
   expect becomes_true(1s, () => game.stdout().contains("What do you announce?"))
   var referee = Referee(turns.size), screen = game.stdout()
-  for at, turn in turns {
+  for at, dealing in turns {
+    DealingTurn { turn, would_take, rival, fee } = dealing
     referee.check_dawn(screen)
     word = trip_of(turn.word)
-    seat = Int(turn.rival.seat)
-    var said = referee.announce(word, turn.would_take, seat, turn.fee.map(fee => Int(fee)))
+    seat = Int(rival.seat)
+    var said = referee.announce(word, would_take, seat, fee.map(amount => Int(amount)))
     if referee.refusal(screen) is some(reason) {
       expect reply(game, said, "What do you") == "{reason}\n{first_question}"
-      said = referee.announce(word, turn.would_take, seat, none)
+      said = referee.announce(word, would_take, seat, none)
     }
 
     referee.check_words(screen + reply(game, said, "What do you really do?"), word)
@@ -64,26 +62,35 @@ fn play_refereed(seed: Int, turns: [Turn]) -> Text {
   game.stdout()
 }
 
-test "a referee who reads only the screen agrees with a whole season" (seed: u8, turns: [Turn; 6])
-    with scenarios {
+test "a referee who reads only the screen agrees with a whole season" (
+  seed: u8,
+  turns: [DealingTurn; 6],
+) with scenarios {
   with_game(() => { _ = play_refereed(seed, turns) })
 }
 
 test "the referee agrees with a long season of every kind of weather" with scenarios {
-  turns = List.filled_by(40, at => Turn {
-    word: Word { climbs: at % 7, landing: Landing.all[at % 3] },
-    deed: if at % 5 < 2 { Word { climbs: at % 4, landing: Landing.all[at / 2 % 3] } } else { none },
-    hold: at % 6,
+  turns = List.filled_by(40, at => DealingTurn {
+    turn: Turn {
+      word: Word { climbs: at % 7, landing: Landing.all[at % 3] },
+      deed: if at % 5 < 2 {
+        Word { climbs: at % 4, landing: Landing.all[at / 2 % 3] }
+      } else {
+        none
+      },
+      hold: at % 6,
+    },
   })
 
   with_game(() => { _ = play_refereed(1, turns) })
 }
 
 test "the referee agrees with a long season of every kind of deal" with scenarios {
-  turns = List.filled_by(60, at => Turn {
-    word: Word { climbs: 2, landing: Landing.all[at % 3] },
-    deed: if at % 5 == 4 { Word { climbs: 2, landing: Landing.all[(at + 1) % 3] } } else { none },
-    hold: 0,
+  turns = List.filled_by(60, at => DealingTurn {
+    turn: Turn {
+      word: Word { climbs: 2, landing: Landing.all[at % 3] },
+      deed: if at % 5 == 4 { Word { climbs: 2, landing: Landing.all[(at + 1) % 3] } } else { none },
+    },
     would_take: true,
     rival: Rival.all[at / 4 % 3],
     fee: 1 + at * at % 60,
@@ -102,10 +109,8 @@ test "the referee agrees with a long season of every kind of deal" with scenario
 }
 
 test "the referee agrees with a long season of paying rivals to leave each landing" with scenarios {
-  turns = List.filled_by(60, at => Turn {
-    word: Word { climbs: 2, landing: Landing.all[at % 3] },
-    deed: none,
-    hold: 0,
+  turns = List.filled_by(60, at => DealingTurn {
+    turn: Turn { word: Word { climbs: 2, landing: Landing.all[at % 3] } },
     rival: if at % 4 == 0 { :tiao } else { :jaci },
     fee: 200,
   })
