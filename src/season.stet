@@ -328,7 +328,8 @@ pub fn Season.commit(self, your_word: Word, bargain: Bargain? = none) -> Commitm
 
   claim result.fits_deal()
 
-  // The leaver, whose load the table splits, is the one rival whose order a deal moves.
+  // Once the words are spoken, a deal moves just one order: the leaver's, whose load the table
+  // splits.
   claim every rival: Rival {
     order = result.orders[Int(rival)]
     if result.deal is some(deal) and deal.leaver(result.board) == rival.seat {
